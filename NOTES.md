@@ -1,0 +1,16 @@
+# Notes
+
+## Open questions about the spec
+- **Are an array file's zeros "explicitly stored"?** Taken as yes: an array stores every position, even the implied diagonal of a skew-symmetric one. So an array stays an array unless zeros are dropped from it, and a coordinate file becomes one only if it stores every position.
+- **Does a stored zero agree with a mirror that isn't stored?** In value it does, so the matrix is reported as symmetric. But symmetric storage would add or lose a stored zero, so it's written as general until zeros are dropped. The same goes for zeros on the diagonal of a sparse skew-symmetric matrix.
+- **If a symmetric file lists both halves of a pair, are they duplicates?** Taken as no: a mirror entry is implied only where the file doesn't list it. Halves that agree count once, under any policy, where some libraries would add them up. Halves that disagree show that the header is wrong.
+- **Is a pattern the same as a matrix of ones?** Taken as no, since libraries fill in a pattern's values in different ways.
+
+## Rules that always hold
+1. A rewritten file holds my matrix exactly. No value is rounded, moved, lost or made up.
+2. Two values are equal just when they're the same decimal number, however they're written.
+3. Symmetric storage is chosen only when every mirrored pair agrees.
+4. My stored zeros are kept unless I ask to drop them, and dropping them changes no value.
+5. Two files are called the same just when they have the same size and the same value at every position.
+6. Nothing is guessed for me. Duplicates are settled only by the policy that I chose, and a header that leaves the matrix in doubt is overruled only if I ask.
+7. The output is sorted, and apart from comments it depends only on the entries stored, and not on how the input listed them.
