@@ -1,0 +1,98 @@
+test "a number is the same however it's written" {
+  spelling = each(
+    "+1500",
+    "001500.000",
+    "1500.",
+    "1.5e3",
+    "1.5E+03",
+    ".15D+04",
+    "0.15+004",
+    "15q2",
+    "150000-2",
+    "15e000000000000000000000000000002",
+  )
+  expect Number.parse(spelling) == Number.parse("1500")
+}
+
+test "every zero is the same zero" {
+  expect Number.parse(each("0", "-0.0", "+.0", "0e999", "000D-7")) == Number.zero()
+}
+
+// A double can't tell these pairs apart.
+expect Number.parse("0.1") != Number.parse("0.10000000000000000000000000000000000000001")
+expect Number.parse("9007199254740993") != Number.parse("9007199254740992")
+expect Number.parse("1e-999") != Number.zero()
+expect Number.parse("1e999") != Number.parse("1e998")
+
+test "anything else is refused" {
+  word = each(
+    "",
+    "-",
+    ".",
+    "e5",
+    "1e",
+    "1e+",
+    "1+",
+    "1.2.3",
+    "0.0.0",
+    "--1",
+    "-+1",
+    "1e1.5",
+    "1e--1",
+    "0x10",
+    "1,5",
+    "1_000",
+    "1é",
+    "0z",
+  )
+  expect Number.parse(word) fails :malformed
+}
+
+test "NaN and infinity are refused by name" {
+  expect Number.parse(each("NaN", "-nan", "inf", "-Inf", "+Infinity")) fails :not_finite
+}
+
+test "an exponent out of range is refused" {
+  word = each("10e1000000000000000000", "1e99999999999999999999", ".01e-9223372036854775807")
+  expect Number.parse(word) fails :out_of_range
+}
+
+test "a number prints in the shorter notation" {
+  word = each(
+    "0",
+    "-7",
+    "100",
+    "1e3",
+    "1500",
+    "15000",
+    "1.5e5",
+    "12.5",
+    "0.01",
+    "1e-3",
+    "-0.0015",
+    "1.5e-4",
+    "1e1000000000000000000",
+    "-1.25e-999999999999",
+  )
+  expect "{Number.parse(word)}" == word
+}
+
+test "moving the point and the exponent together changes nothing" (
+  digits: u64,
+  exponent: i32,
+  zeros: u8,
+) {
+  number = Number.parse("{digits}e{exponent}")
+  padding = "0".repeat(zeros)
+  expect Number.parse("{digits}{padding}e{Int(exponent) - zeros}") == number
+  expect Number.parse("0.{padding}{digits}D{Int(exponent) + zeros + "{digits}".size}") == number
+}
+
+test "what's printed reads back the same" (whole: Int, fraction: u64, exponent: i8) {
+  number = Number.parse("{whole}.{fraction}e{exponent}")
+  expect Number.parse("{number}") == number
+}
+
+test "any text is read or refused, without a panic" (word: Text) {
+  _ = Number.parse(word) catch _ { return }
+}
