@@ -4,6 +4,10 @@ import system
 
 const max_exponent = 1_000_000_000_000_000_000
 
+// Adding 1 to 1e999999999 would take a billion digits. Even quadruple precision spans only about
+// 10,000 places, so no sum of a library's values comes near this.
+pub const max_sum_gap = 100_000
+
 type Exponent = Int where -max_exponent <= it <= max_exponent
 
 // The number `coefficient * 10^exponent`.
@@ -20,6 +24,84 @@ pub table Unreadable | reason: Str {
 pub fn Number.zero() -> Number { Number { coefficient: Integer.from_int(0), exponent: 0 } }
 pub fn Number.one() -> Number { Number { coefficient: Integer.from_int(1), exponent: 0 } }
 pub fn Number.is_zero(self) -> Bool { @coefficient.is_zero() }
+
+// The number as a count of 10^unit. It's exact for any unit up to the number's exponent.
+spec fn Number.in_units(self, unit: Int) -> Int {
+  @coefficient.value() * power(10, @exponent - unit)
+}
+
+// Two numbers are `==` just when they have the same value.
+pub proof fn equality_is_exact(a: Number, b: Number) {
+  spec unit = min(a.exponent, b.exponent)
+  claim (a == b) == (a.in_units(unit) == b.in_units(unit))
+
+  a.coefficient.equals_by_value(b.coefficient)
+}
+
+pub fn Number.negated(self) -> Number {
+  claim result.exponent == @exponent and result.coefficient.value() == -@coefficient.value()
+
+  Number { coefficient: @coefficient.neg(), exponent: @exponent }
+}
+
+// Returns the exact sum, or none if it's too large to write out.
+pub fn Number.plus(self, other: Number) -> Number? {
+  spec finest = min(@exponent, other.exponent)
+  claim if result is some(sum) {
+    sum.in_units(finest) == @in_units(finest) + other.in_units(finest)
+      and (sum.is_zero() or sum.exponent >= finest)
+  }
+
+  if @is_zero() { return other }
+  if other.is_zero() { return self }
+  if (@exponent - other.exponent).abs() > max_sum_gap { return none }
+
+  unit = min(@exponent, other.exponent)
+  normalized(@scaled_to(unit).add(other.scaled_to(unit)), unit)
+}
+
+// Returns none unless the number is whole and fits in an Int.
+pub fn Number.to_int(self) -> Int? {
+  if not 0 <= @exponent <= 18 { return none }  // 10^19 is already too large.
+  @scaled_to(0).to_int()
+}
+
+fn power_of_ten(exponent: Size) -> Integer { Integer.from_int(10).pow(exponent) }
+
+fn Number.scaled_to(self, unit: Exponent) -> Integer {
+  require 0 <= @exponent - unit <= max_sum_gap
+  claim result.value() == @in_units(unit)
+
+  @coefficient.mul(power_of_ten(@exponent - unit))
+}
+
+// Returns `count * 10^unit`, or none if its exponent is out of range.
+fn normalized(count: Integer, unit: Exponent) -> Number? {
+  claim if result is some(number) {
+    number.in_units(unit) == count.value() and (number.is_zero() or number.exponent >= unit)
+  }
+
+  if count.is_zero() { return Number.zero() }
+
+  // The step doubles while it succeeds, so that a long run of zeros takes few divisions.
+  var coefficient = count, exponent = unit, step = 1
+  loop {
+    invariant step >= 1 and exponent >= unit
+    invariant coefficient.value() * power(10, exponent - unit) == count.value()
+
+    division = coefficient.div_rem_truncated(power_of_ten(step)) else panic("10^step isn't 0")
+    if division.remainder.is_zero() {
+      proof big.exponents_add(10, step, exponent - unit)
+      coefficient = division.quotient
+      exponent = try Exponent.of(exponent + step)
+      step *= 2
+    } else if step > 1 {
+      step = 1
+    } else {
+      return Number { coefficient, exponent }
+    }
+  }
+}
 
 const significand_chars = ascii_set("0123456789.")
 const exponent_letters = ascii_set("eEdDqQ")

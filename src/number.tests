@@ -96,3 +96,34 @@ test "what's printed reads back the same" (whole: Int, fraction: u64, exponent: 
 test "any text is read or refused, without a panic" (word: Text) {
   _ = Number.parse(word) catch _ { return }
 }
+
+fn sum(a: Str, b: Str) -> Text? {
+  Number.parse(a).plus(Number.parse(b)).map(total => "{total}")
+}
+
+test "sums are exact" {
+  expect sum("0.1", "0.2") == "0.3"
+  expect sum("0.25", "-25e-2") == "0"
+  expect sum("1e20", "-1e-3") == "99999999999999999999.999"
+  expect sum("9".repeat(5000), "1") == "1e5000"
+  expect sum("1e999999999", "2e999999999") == "3e999999999"
+  expect sum("0", "1e999999999") == "1e999999999"
+}
+
+test "a sum that's too large to write out is refused" {
+  expect sum("1e100000", "1")?.size == 100_001
+  expect sum("1e100001", "1") is none
+  expect sum("5e1000000000000000000", "5e1000000000000000000") is none
+}
+
+test "arithmetic matches that of integers" (a: i32, b: i32, exponent: i16) {
+  scaled = Number.parse("{a}e{exponent}")
+  expect scaled.plus(Number.parse("{b}e{exponent}")) == Number.parse("{Int(a) + b}e{exponent}")
+  expect scaled.negated() == Number.parse("{-Int(a)}e{exponent}")
+}
+
+test "a whole number converts to an Int" (n: Int) { expect Number.parse("{n}.0").to_int() == n }
+
+test "no other number does" {
+  expect Number.parse(each("0.5", "1e19", "9223372036854775808", "1e999999999")).to_int() is none
+}
