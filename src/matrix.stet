@@ -1,0 +1,68 @@
+// A matrix apart from any file, and what it means for two of them to be the same.
+import ./value { Value }
+
+// Rows and columns count from 1, as they do in a file.
+pub data Position { row: Int, column: Int }
+
+pub Position is Shown {
+  fn text(self) -> Text { "({@row}, {@column})" }
+}
+
+pub data Shape { rows: Int, columns: Int }
+
+pub Shape is Shown {
+  fn text(self) -> Text { "{@rows} x {@columns}" }
+}
+
+// `entries` has every stored entry, including stored zeros and the mirrors that a file implied.
+// A pattern has positions but no values, and holds a 1 at each.
+pub data Matrix { shape: Shape, is_pattern: Bool, entries: Map<Position, Value> }
+
+pub fn Matrix.value_at(self, position: Position) -> Value {
+  if @entries.get(position) is some(stored) { stored } else { Value.zero() }
+}
+
+pub fn Matrix.zero_count(self) -> Int { @entries.count((_, stored) => stored.is_zero()) }
+
+pub fn Matrix.drop_zeros(edit self) {
+  claim every _, stored in @entries { not stored.is_zero() }
+  claim is_same_matrix(self, old self)
+
+  @entries.retain((_, stored) => not stored.is_zero())
+}
+
+pub spec fn is_same_matrix(a: Matrix, b: Matrix) -> Bool {
+  a.shape == b.shape
+    and a.is_pattern == b.is_pattern
+    and every position: Position { a.value_at(position) == b.value_at(position) }
+}
+
+pub type Comparison =
+  | same
+  | different_shapes
+  | only_one_is_pattern
+  | different_values(List<Position>)
+
+pub fn compare(a: Matrix, b: Matrix) -> Comparison {
+  claim (result is :same) == is_same_matrix(a, b)
+
+  if a.shape != b.shape { return :different_shapes }
+  if a.is_pattern != b.is_pattern { return :only_one_is_pattern }
+  positions = differing_positions(a, b)
+  if positions.is_empty() { :same } else { :different_values(positions) }
+}
+
+fn differing_positions(a: Matrix, b: Matrix) -> List<Position> {
+  claim every position: Position {
+    result.has(position) == (a.value_at(position) != b.value_at(position))
+  }
+
+  stored = a.entries.keys() + b.entries.keys().filter(position => not a.entries.has(position))
+  in_column_order(stored.filter(position => a.value_at(position) != b.value_at(position)))
+}
+
+// Sorts by column and then by row, which is the order of an array file.
+pub fn in_column_order(take positions: List<Position>) -> List<Position> {
+  positions.sort_by(position => (position.column, position.row))
+  positions
+}

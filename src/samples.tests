@@ -1,0 +1,18 @@
+// Builds the values and matrices that the tests use.
+import ./matrix { Matrix, Position, Shape }
+import ./number { Number }
+import ./value { Value }
+
+pub fn at(row: Int, column: Int) -> Position { Position { row, column } }
+
+// Reads "1.5", or "1.5 -2" for a complex value.
+pub fn value_of(text: Str) -> Value {
+  (real, imaginary) = text.cut(' ')
+  Value { real: Number.parse(real), imaginary: Number.parse(imaginary else "0") }
+}
+
+// Returns a 3 x 3 matrix that stores these rows, columns and values.
+pub fn matrix_of(stored: [(Int, Int, Str)]) -> Matrix {
+  entries = Map.of(stored, ((row, column, text)) => (at(row, column), value_of(text)))
+  Matrix { shape: Shape { rows: 3, columns: 3 }, is_pattern: false, entries }
+}

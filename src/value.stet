@@ -1,0 +1,29 @@
+// The value of a matrix entry. Real and integer values are those whose imaginary part is zero.
+import ./number { Number }
+
+pub data Value { real: Number, imaginary: Number }
+
+pub fn Value.of(take real: Number) -> Value { Value { real, imaginary: Number.zero() } }
+pub fn Value.zero() -> Value { Value.of(Number.zero()) }
+pub fn Value.is_zero(self) -> Bool { @real.is_zero() and @imaginary.is_zero() }
+pub fn Value.is_real(self) -> Bool { @imaginary.is_zero() }
+
+pub fn Value.negated(self) -> Value {
+  Value { real: @real.negated(), imaginary: @imaginary.negated() }
+}
+
+pub fn Value.conjugate(self) -> Value { Value { real: @real, imaginary: @imaginary.negated() } }
+
+// Returns the exact sum, or none if it's too large to write out.
+pub fn Value.plus(self, other: Value) -> Value? {
+  Value { real: try @real.plus(other.real), imaginary: try @imaginary.plus(other.imaginary) }
+}
+
+// This is the form for messages, such as 1.5-2i.
+pub Value is Shown {
+  fn text(self) -> Text {
+    if @is_real() { return "{@real}" }
+    imaginary = "{@imaginary}i"
+    if imaginary.starts_with("-") { "{@real}{imaginary}" } else { "{@real}+{imaginary}" }
+  }
+}
