@@ -1,0 +1,65 @@
+// The symmetries that Matrix Market knows, and whether a matrix has them.
+import ./matrix { Matrix, Position, in_column_order }
+import ./value { Value }
+
+pub table Symmetry | word: Str {
+  general          | "general"
+  symmetric        | "symmetric"
+  skew             | "skew-symmetric"
+  hermitian        | "hermitian"
+}
+
+// In a general matrix, each entry is tied only to itself.
+pub fn Symmetry.mirror(self, position: Position) -> Position {
+  if self is :general { position } else { Position { row: position.column, column: position.row } }
+}
+
+// Returns what has to be at an entry's mirror.
+pub fn Symmetry.mirror_value(self, stored: Value) -> Value {
+  match self {
+    :general | :symmetric => stored
+    :skew => stored.negated()
+    :hermitian => stored.conjugate()
+  }
+}
+
+// Returns true if the position is in the part that a file with this symmetry lists.
+pub fn Symmetry.lists(self, position: Position) -> Bool {
+  match self {
+    :general => true
+    :symmetric | :hermitian => position.row >= position.column
+    :skew => position.row > position.column
+  }
+}
+
+// The textbook definitions.
+pub spec fn has_symmetry(a: Matrix, symmetry: Symmetry) -> Bool {
+  symmetry is :general
+    or (a.shape.rows == a.shape.columns and every position: Position {
+      here = a.value_at(position)
+      across = a.value_at(Position { row: position.column, column: position.row })
+      match symmetry {
+        :general => true
+        :symmetric => across == here
+        :skew => across == here.negated()
+        :hermitian => across == here.conjugate()
+      }
+    })
+}
+
+// This is about values alone, so a stored zero agrees with a mirror that isn't stored.
+pub fn Symmetry.holds_for(self, a: Matrix) -> Bool {
+  claim result == has_symmetry(a, self)
+
+  self is :general
+    or (a.shape.rows == a.shape.columns and a.entries.all((position, _) => @holds_at(a, position)))
+}
+
+// Returns the first stored entry, in column order, that disagrees with its mirror.
+pub fn Symmetry.first_breach(self, a: Matrix) -> Position? {
+  in_column_order(a.entries.keys().filter(position => not @holds_at(a, position))).first()
+}
+
+fn Symmetry.holds_at(self, a: Matrix, position: Position) -> Bool {
+  a.value_at(@mirror(position)) == @mirror_value(a.value_at(position))
+}
