@@ -108,7 +108,7 @@ const exponent_letters = ascii_set("eEdDqQ")
 
 // Reads a number as C or Fortran prints it: 1500, 1.5e3, .15D+04 or 0.15+004.
 pub fn Number.parse(word: Str) -> Number {
-  unsigned = word.strip_prefix("-") else word.trim_prefix("+")
+  unsigned = without_sign(word)
   end = unsigned.skip(0, significand_chars)
   if end == 0 and names_non_finite(unsigned) { fail Unreadable.not_finite }
 
@@ -127,17 +127,21 @@ pub fn Number.parse(word: Str) -> Number {
   }
 }
 
+fn without_sign(word: Str) -> Str { word.strip_prefix("-") else word.trim_prefix("+") }
+
+// Returns true for digits with an optional sign, however many there are.
+pub fn is_integer_text(word: Str) -> Bool {
+  digits = without_sign(word)
+  not digits.is_empty() and digits.bytes.all(byte => byte.is_digit())
+}
+
 fn names_non_finite(word: Str) -> Bool { word.lower_ascii() is "nan" | "inf" | "infinity" }
 
 // Fortran leaves out the letter when an exponent has three digits, so it's optional.
 fn parse_exponent(suffix: Str) -> Int {
   if suffix.is_empty() { return 0 }
   signed = if exponent_letters.has(suffix[0]) { suffix[1..] } else { suffix }
-  digits = signed.strip_prefix("-") else signed.trim_prefix("+")
-  if digits.is_empty() or not digits.bytes.all(byte => byte.is_digit()) {
-    fail Unreadable.malformed
-  }
-
+  if not is_integer_text(signed) { fail Unreadable.malformed }
   signed.to_int() else fail Unreadable.out_of_range
 }
 

@@ -16,3 +16,6 @@ pub fn matrix_of(stored: [(Int, Int, Str)]) -> Matrix {
   entries = Map.of(stored, ((row, column, text)) => (at(row, column), value_of(text)))
   Matrix { shape: Shape { rows: 3, columns: 3 }, is_pattern: false, entries }
 }
+
+// Returns a file's text, given the end of its banner and its other lines with "; " between them.
+pub fn file_of(lines: Str) -> Text { "%%MatrixMarket matrix {lines.replace("; ", "\n")}\n" }

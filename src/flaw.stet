@@ -1,0 +1,40 @@
+// The ways in which a header can misdescribe a file that's still readable.
+import ./banner { Field, Format }
+import ./matrix { Position, Shape }
+import ./symmetry { Symmetry }
+
+pub type Flaw =
+  | wrong_format(declared: Format, actual: Format)
+  | wrong_count(declared: Int, actual: Int)
+  | wrong_field(declared: Field, actual: Field)
+  | not_an_integer(line: Int)
+  | hermitian_but_not_complex
+  | not_square(declared: Symmetry, shape: Shape)
+  | outside_triangle(declared: Symmetry, line: Int, position: Position)
+
+// Returns true if the file may be damaged, or may mean another matrix than its entries show.
+pub fn Flaw.leaves_doubt(self) -> Bool {
+  match self {
+    :wrong_format(_, _) | :wrong_count(_, _) | :wrong_field(_, _) | :not_square(_, _) => true
+    :not_an_integer(_) | :hermitian_but_not_complex | :outside_triangle(_, _, _) => false
+  }
+}
+
+pub Flaw is Shown {
+  fn text(self) -> Text {
+    mismatch = match self {
+      :wrong_format(declared, actual) =>
+        "{declared.name}, but the size line is in {actual.name} form"
+      :wrong_count(declared, actual) =>
+        "{declared.with_noun("entry", "entries")}, but the file lists {actual}"
+      :wrong_field(declared, actual) => "{declared.name}, but the file lists {actual.name} entries"
+      :not_an_integer(line) => "integer, but the value on line {line} isn't written as one"
+      :hermitian_but_not_complex => "hermitian, but the entries aren't complex"
+      :not_square(declared, shape) => "{declared.word}, but a {shape} matrix isn't square"
+      :outside_triangle(declared, line, position) =>
+        "{declared.word}, but line {line} lists {position}, which isn't below the diagonal"
+    }
+
+    "the header says {mismatch}"
+  }
+}
