@@ -11,11 +11,15 @@ pub type Flaw =
   | hermitian_but_not_complex
   | not_square(declared: Symmetry, shape: Shape)
   | outside_triangle(declared: Symmetry, line: Int, position: Position)
+  | partly_mirrored(declared: Symmetry, unpaired: Position)
+  | pair_disagrees(declared: Symmetry, position: Position)
+  | bad_diagonal(declared: Symmetry, position: Position)
 
 // Returns true if the file may be damaged, or may mean another matrix than its entries show.
 pub fn Flaw.leaves_doubt(self) -> Bool {
   match self {
     :wrong_format(_, _) | :wrong_count(_, _) | :wrong_field(_, _) | :not_square(_, _) => true
+    :partly_mirrored(_, _) | :pair_disagrees(_, _) | :bad_diagonal(_, _) => true
     :not_an_integer(_) | :hermitian_but_not_complex | :outside_triangle(_, _, _) => false
   }
 }
@@ -33,6 +37,12 @@ pub Flaw is Shown {
       :not_square(declared, shape) => "{declared.word}, but a {shape} matrix isn't square"
       :outside_triangle(declared, line, position) =>
         "{declared.word}, but line {line} lists {position}, which isn't below the diagonal"
+      :partly_mirrored(declared, unpaired) =>
+        "{declared.word}, but the file uses both triangles, and lists {unpaired} without its mirror"
+      :pair_disagrees(declared, position) =>
+        "{declared.word}, but {position} disagrees with {declared.mirror(position)}"
+      :bad_diagonal(declared, position) =>
+        "{declared.word}, but the value at {position} rules that out"
     }
 
     "the header says {mismatch}"

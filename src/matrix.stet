@@ -8,6 +8,8 @@ pub Position is Shown {
   fn text(self) -> Text { "({@row}, {@column})" }
 }
 
+pub fn Position.is_diagonal(self) -> Bool { @row == @column }
+
 pub data Shape { rows: Int, columns: Int }
 
 pub Shape is Shown {

@@ -1,0 +1,70 @@
+// Fills in the mirror entries that a symmetric, skew-symmetric or Hermitian file implies.
+import ./flaw { Flaw }
+import ./matrix { Position }
+import ./symmetry { Symmetry }
+import ./value { Value }
+
+// What a position holds, in a file that lists these entries.
+pub spec fn expanded_at(
+  listed: Map<Position, Value>,
+  symmetry: Symmetry,
+  position: Position,
+) -> Value? {
+  if listed.get(position) is some(own) { return own }
+  if listed.get(symmetry.mirror(position)) is some(across) { return symmetry.mirror_value(across) }
+  none
+}
+
+pub fn expand(edit entries: Map<Position, Value>, symmetry: Symmetry) {
+  claim every position: Position {
+    entries.get(position) == expanded_at(old entries, symmetry, position)
+  }
+
+  // A listed value is never replaced or doubled, even if its mirror is listed too.
+  claim every position, listed in old entries { entries.get(position) == listed }
+
+  pending = unpaired(entries, symmetry)
+  for done, position in pending {
+    invariant every other: Position {
+      is_filled = pending[..done].has(symmetry.mirror(other))
+      entries.get(other)
+        == if is_filled {
+          expanded_at(old entries, symmetry, other)
+        } else {
+          (old entries).get(other)
+        }
+    }
+
+    entries[symmetry.mirror(position)] = symmetry.mirror_value(entries[position])
+  }
+}
+
+fn unpaired(listed: Map<Position, Value>, symmetry: Symmetry) -> List<Position> {
+  claim every position: Position {
+    result.has(position) == (listed.has(position) and not listed.has(symmetry.mirror(position)))
+  }
+
+  listed.keys().filter(position => not listed.has(symmetry.mirror(position)))
+}
+
+// Returns the strongest evidence that the listed entries give against the declared symmetry.
+pub fn find_flaw(listed: Map<Position, Value>, declared: Symmetry) -> Flaw? {
+  if declared is :general { return none }
+
+  conflicts = listed.filter_map((position, own) => {
+    across = try listed.get(declared.mirror(position))
+    if across != declared.mirror_value(own) { some(position) } else { none }
+  })
+
+  if conflicts.first_where(position => not position.is_diagonal()) is some(position) {
+    return :pair_disagrees(declared, position)
+  }
+
+  if conflicts.first() is some(position) { return :bad_diagonal(declared, position) }
+
+  // Either triangle is clear enough, and so is the whole matrix. A mixture may be a general matrix.
+  uses_both_triangles = listed.any((position, _) => position.row < position.column)
+    and listed.any((position, _) => position.row > position.column)
+  if not uses_both_triangles { return none }
+  :partly_mirrored(declared, try unpaired(listed, declared).first())
+}
