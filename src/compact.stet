@@ -1,0 +1,87 @@
+// Chooses the most compact form that holds exactly the entries that a matrix stores.
+import ./banner { Banner, Field, Format }
+import ./matrix { Matrix, Position, in_column_order }
+import ./mirrors { expanded_at }
+import ./symmetry { Symmetry, has_symmetry }
+
+pub fn choose_form(a: Matrix) -> Banner {
+  // Symmetric storage is chosen only when every mirrored pair agrees.
+  claim has_symmetry(a, result.symmetry)
+
+  // No stored entry is lost, changed or made up, even if it's a zero.
+  claim is_faithful(a, result.format, result.symmetry)
+
+  // A matrix is written as general only if none of its symmetries would be faithful.
+  claim every other: Symmetry {
+    if result.symmetry is :general and other is not :general and has_symmetry(a, other) {
+      not is_faithful(a, result.format, other)
+    }
+  }
+
+  format: Format = if is_full(a) { :array } else { :coordinate }
+  Banner { format, field: narrowest_field(a), symmetry: choose_symmetry(a, format) }
+}
+
+// Expanding the listed part gives back what the matrix stores. A skew array implies zeros on its
+// diagonal.
+spec fn is_faithful(a: Matrix, format: Format, symmetry: Symmetry) -> Bool {
+  listed = a.entries.filter((position, _) => symmetry.lists(position))
+  every position: Position {
+    if format is :array and symmetry is :skew and position.row == position.column {
+      a.value_at(position).is_zero()
+    } else {
+      expanded_at(listed, symmetry, position) == a.entries.get(position)
+    }
+  }
+}
+
+// An array would turn every gap into a stored zero, so it only suits a matrix without gaps.
+fn is_full(a: Matrix) -> Bool {
+  not a.is_pattern
+    and not a.entries.is_empty()
+    and a.shape.rows.checked_mul(a.shape.columns) == a.entries.size
+}
+
+fn narrowest_field(a: Matrix) -> Field {
+  claim (result is :pattern) == a.is_pattern
+  claim if result is :integer | :real {
+    every _, stored in a.entries { stored.is_real() }
+  }
+
+  if a.is_pattern { return :pattern }
+  if a.entries.any((_, stored) => not stored.is_real()) { return :complex }
+  if a.entries.all((_, stored) => stored.real.to_int() is not none) { :integer } else { :real }
+}
+
+fn choose_symmetry(a: Matrix, format: Format) -> Symmetry {
+  // Where several fit they list the same entries, except that a skew array saves its diagonal.
+  if format is :array and fits(a, format, :skew) { return :skew }
+  if fits(a, format, :symmetric) { return :symmetric }
+  if fits(a, format, :skew) { return :skew }
+  if fits(a, format, :hermitian) { :hermitian } else { :general }
+}
+
+fn fits(a: Matrix, format: Format, symmetry: Symmetry) -> Bool {
+  claim result == (has_symmetry(a, symmetry) and is_faithful(a, format, symmetry))
+
+  symmetry.holds_for(a) and a.entries.all((position, _) => {
+    if position.is_diagonal() {
+      symmetry.lists(position) or format is :array
+    } else {
+      a.entries.has(symmetry.mirror(position))
+    }
+  })
+}
+
+// Returns the positions that a file with this symmetry lists, in the order that it lists them.
+pub fn listed_positions(a: Matrix, symmetry: Symmetry) -> List<Position> {
+  claim every position: Position {
+    result.has(position) == (a.entries.has(position) and symmetry.lists(position))
+  }
+
+  claim every i in 1..result.size {
+    (result[i - 1].column, result[i - 1].row) < (result[i].column, result[i].row)
+  }
+
+  in_column_order(a.entries.keys().filter(position => symmetry.lists(position)))
+}
