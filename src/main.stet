@@ -5,6 +5,7 @@ import system
 import ./document { Document }
 import ./duplicates { Policy }
 import ./matrix { Matrix }
+import ./report
 import ./source { Invalid }
 import ./writer
 
@@ -16,6 +17,8 @@ data Options {
 
 type Command =
   | rewrite(file: cli.FileOrDash, Rewrite)  // write a file sorted, in its most compact form
+  // tell whether two files hold the same matrix
+  | compare(first: cli.FileOrDash, second: cli.FileOrDash, Compare)
 
 data Rewrite {
   out: cli.File?,    // write to this file, and not to standard output
@@ -23,10 +26,15 @@ data Rewrite {
   repair: Bool,      // go by the entries, where a wrong header leaves the matrix in doubt
 }
 
+data Compare {
+  repair: Bool,  // go by the entries, where a wrong header leaves the matrix in doubt
+}
+
 Options is cli.Cli { duplicates as "--duplicates", command as "COMMAND" }
 Rewrite is cli.Cli { out as "-o --out FILE" }
 
 const exit_ok: u8 = 0
+const exit_no: u8 = 1  // The command did its job, and the answer is no.
 const exit_trouble: u8 = 2
 
 // Why a command couldn't do its job.
@@ -67,10 +75,23 @@ fn rewrite(file: cli.FileOrDash, policy: Policy, options: Rewrite) -> u8 {
   exit_ok
 }
 
+fn compare(first: cli.FileOrDash, second: cli.FileOrDash, policy: Policy, options: Compare) -> u8 {
+  if first.path() is none and second.path() is none {
+    fail Trouble { message: "only one of the files can be standard input" }
+  }
+
+  a = load(first, policy, options.repair)
+  b = load(second, policy, options.repair)
+  outcome = matrix.compare(a.matrix, b.matrix)
+  Console.print(report.comparison(outcome, a.matrix, b.matrix))
+  if outcome is :same { exit_ok } else { exit_no }
+}
+
 fn run(options: Options) -> u8 {
   policy = options.duplicates
   match options.command {
     :rewrite(file, how) => rewrite(file, policy, how)
+    :compare(first, second, how) => compare(first, second, policy, how)
   }
 }
 

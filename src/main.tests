@@ -95,3 +95,44 @@ test "a reader that goes away ends the tool with 141" with scenarios {
     expect process.wait_for_exit(1m) == 141
   })
 }
+
+test "compare sees through how a matrix is stored" with scenarios {
+  with_tool(() => {
+    expect run_command("compare half twice --duplicates sum")
+      == CommandResult { stdout: "same matrix\n" }
+    expect run_command("compare half full")
+      == CommandResult { stdout: "same matrix, though the files store different zeros\n" }
+    expect run_command("compare half short --repair").stdout == "same matrix\n"
+  })
+}
+
+fn different(how: Str) -> CommandResult {
+  CommandResult { exit_code: 1, stdout: "different matrices: {how}\n" }
+}
+
+test "compare says how two matrices differ" with scenarios {
+  with_tool(() => {
+    expect run_command("compare half -", input: half_with("0.51"))
+      == different("2 positions differ\n  (2, 1): 0.5 versus 0.51\n  (1, 2): 0.5 versus 0.51")
+    expect run_command("compare half -", input: file_of("coordinate real general; 3 4 0"))
+      == different("3 x 3 versus 3 x 4")
+    expect run_command("compare half -", input: file_of("coordinate pattern symmetric; 3 3 1; 2 1"))
+      == different("one is a pattern, and the other has values")
+  })
+}
+
+test "compare shows only the first ten differences" with scenarios {
+  with_tool(() => {
+    write_file("ones", file_of("array real general; 12 1{"; 1".repeat(12)}"))
+    expect run_command("compare ones -", input: file_of("coordinate real general; 12 1 0")).stdout
+      .ends_with("  (10, 1): 1 versus 0\n  and 2 more\n")
+  })
+}
+
+test "compare gives no verdict on a file that it can't trust" with scenarios {
+  with_tool(() => {
+    refused = run_command("compare half {each("short", "twice", "nothing")}")
+    expect refused.exit_code == 2 and refused.stdout == ""
+    expect run_command("compare - -") == trouble("only one of the files can be standard input")
+  })
+}
