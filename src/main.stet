@@ -16,9 +16,14 @@ data Options {
 }
 
 type Command =
-  | rewrite(file: cli.FileOrDash, Rewrite)  // write a file sorted, in its most compact form
+  // report mistakes in files, and their true symmetry
+  | check(files: Files)
+  // write a file sorted, in its most compact form
+  | rewrite(file: cli.FileOrDash, Rewrite)
   // tell whether two files hold the same matrix
   | compare(first: cli.FileOrDash, second: cli.FileOrDash, Compare)
+
+type Files = List<cli.FileOrDash> where it.size > 0
 
 data Rewrite {
   out: cli.File?,    // write to this file, and not to standard output
@@ -62,6 +67,29 @@ fn load(file: cli.FileOrDash, policy: Policy, may_repair: Bool) -> Document {
   loaded
 }
 
+// Carries on past a bad file, and returns the worst exit code.
+fn check(files: [cli.FileOrDash], policy: Policy) -> u8 {
+  var worst = exit_ok
+  for file in files { worst = max(worst, check_file(file, policy)) }
+  worst
+}
+
+fn check_file(file: cli.FileOrDash, policy: Policy) -> u8 {
+  contents = read_contents(file) catch e {
+    complain("{e.unquoted()}")
+    return exit_trouble
+  }
+
+  loaded = Document.parse(contents, policy) catch mistake {
+    Console.print(report.unreadable(file.text(), mistake))
+    return exit_no
+  }
+
+  code = if loaded.flaws.is_empty() { exit_ok } else { exit_no }
+  Console.print(report.summary(file.text(), loaded))
+  code
+}
+
 fn rewrite(file: cli.FileOrDash, policy: Policy, options: Rewrite) -> u8 {
   claim if not options.drop_zeros { Matrix.drop_zeros never called }
 
@@ -90,6 +118,7 @@ fn compare(first: cli.FileOrDash, second: cli.FileOrDash, policy: Policy, option
 fn run(options: Options) -> u8 {
   policy = options.duplicates
   match options.command {
+    :check(files) => check(files, policy)
     :rewrite(file, how) => rewrite(file, policy, how)
     :compare(first, second, how) => compare(first, second, policy, how)
   }

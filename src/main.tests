@@ -136,3 +136,73 @@ test "compare gives no verdict on a file that it can't trust" with scenarios {
     expect run_command("compare - -") == trouble("only one of the files can be standard input")
   })
 }
+
+test "check describes a sound file" with scenarios {
+  expected = """
+    full: ok
+      header:        coordinate real general
+      size:          3 x 3
+      listed:        3 entries, 0 duplicates
+      expanded:      3 entries, 1 stored zero
+      symmetry:      symmetric
+      compact form:  coordinate real general, 3 entries
+      without zeros: coordinate real symmetric, 1 entry
+
+    """
+  with_tool(() => {
+    expect run_command("check full") == CommandResult { stdout: expected }
+  })
+}
+
+test "check lists each flaw, and finds the true symmetry behind a wrong header" with scenarios {
+  input = file_of("coordinate integer symmetric; 2 2 4; 2 1 0.25; 2 1 0.25; 1 2 -0.5")
+  expected = """
+    -: misdescribed, and needs --repair
+      problem:       the header says integer, but the value on line 3 isn't written as one
+      problem:       the header says 4 entries, but the file lists 3
+      problem:       the header says symmetric, but line 5 lists (1, 2), which isn't below the diagonal
+      problem:       the header says symmetric, but (2, 1) disagrees with (1, 2)
+      header:        coordinate integer symmetric
+      size:          2 x 2
+      listed:        3 entries, 1 duplicate
+      expanded:      2 entries, 0 stored zeros
+      symmetry:      skew-symmetric
+      compact form:  coordinate real skew-symmetric, 1 entry
+
+    """
+  with_tool(() => {
+    expect run_command("check - --duplicates sum", input: input)
+      == CommandResult { exit_code: 1, stdout: expected }
+  })
+}
+
+test "check says why a matrix is general" with scenarios {
+  with_tool(() => {
+    expect run_command("check -", input: file_of("array real general; 2 2; 1; 2; 3; 4")).stdout
+      .contains(" general, as (2, 1) is 2 but (1, 2) is 3\n")
+    expect run_command("check -", input: file_of("array real general; 1 2; 1; 2")).stdout
+      .contains(" general, as it isn't square\n")
+  })
+}
+
+test "check carries on past a bad file, and exits with the worst code" with scenarios {
+  with_tool(() => {
+    checked = run_command("check nothing twice upper half")
+    expect checked.exit_code == 2 and checked.stderr == "mtx: nothing: no such file or folder\n"
+    expect checked.stdout.lines().filter(line => not line.starts_with(" ")) == [
+      "twice: can't be read: line 4: (2, 1) is listed again, so choose a policy with --duplicates",
+      "upper: misdescribed",
+      "half: ok",
+    ]
+    expect run_command("check {each("twice", "upper")} half").exit_code == 1
+    expect run_command("check").exit_code == 2
+  })
+}
+
+test "a file can't send control codes to the terminal" with scenarios {
+  with_tool(() => {
+    outcome = run_command("{each("check", "rewrite")} -", input: half_with("\u{1b}[31m"))
+    printed = outcome.stdout + outcome.stderr
+    expect printed.contains("isn't a decimal number") and not printed.contains("\u{1b}")
+  })
+}

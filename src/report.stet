@@ -1,5 +1,10 @@
 // Words what the commands found.
+import printf { replace_control_chars }
+import ./compact
+import ./document { Document }
 import ./matrix { Comparison, Matrix, Position }
+import ./source { Invalid }
+import ./symmetry { Symmetry }
 
 const max_differences_shown = 10
 
@@ -23,4 +28,62 @@ fn differences(positions: [Position], a: Matrix, b: Matrix) -> Text {
 
   if shown.size < positions.size { text.add("\n  and {positions.size - shown.size} more") }
   text
+}
+
+pub fn unreadable(name: Str, mistake: Invalid) -> Text {
+  replace_control_chars("{name}: can't be read: {mistake}")
+}
+
+pub fn summary(name: Str, take file: Document) -> Text {
+  var lines: List<Text> = ["{replace_control_chars(name)}: {verdict(file)}"]
+  for found in file.flaws { lines.push(item("problem", "{found}")) }
+
+  zeros = file.matrix.zero_count()
+  lines.push(item("header", "{file.declared}"))
+  lines.push(item("size", "{file.matrix.shape}"))
+  lines.push(
+    item(
+      "listed",
+      "{entries(file.listed_count)}, {file.duplicate_count.with_noun("duplicate", "duplicates")}",
+    )
+  )
+  lines.push(
+    item(
+      "expanded",
+      "{entries(file.matrix.entries.size)}, {zeros.with_noun("stored zero", "stored zeros")}",
+    )
+  )
+  lines.push(item("symmetry", true_symmetry(file.matrix)))
+  lines.push(item("compact form", compact_form(file.matrix)))
+  if zeros > 0 {
+    file.matrix.drop_zeros()
+    lines.push(item("without zeros", compact_form(file.matrix)))
+  }
+
+  lines.join("\n")
+}
+
+fn item(label: Str, detail: Str) -> Text { "  {"{label}:".pad_end(15)}{detail}" }
+fn entries(count: Int) -> Text { count.with_noun("entry", "entries") }
+
+fn verdict(file: Document) -> Str {
+  if file.flaws.is_empty() { return "ok" }
+  if file.is_in_doubt() { "misdescribed, and needs --repair" } else { "misdescribed" }
+}
+
+// For a square matrix without any symmetry, this names a pair that isn't symmetric.
+fn true_symmetry(a: Matrix) -> Text {
+  found = Symmetry.detect(a)
+  if found is not :general { return found.word }
+  if a.shape.rows != a.shape.columns { return "general, as it isn't square" }
+
+  here =
+    Symmetry.symmetric.first_breach(a) else panic("a square matrix with no breach is symmetric")
+  across = Symmetry.symmetric.mirror(here)
+  "general, as {here} is {a.value_at(here)} but {across} is {a.value_at(across)}"
+}
+
+fn compact_form(a: Matrix) -> Text {
+  form = compact.choose_form(a)
+  "{form}, {entries(a.entries.count((position, _) => form.symmetry.lists(position)))}"
 }

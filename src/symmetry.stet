@@ -55,6 +55,17 @@ pub fn Symmetry.holds_for(self, a: Matrix) -> Bool {
     or (a.shape.rows == a.shape.columns and a.entries.all((position, _) => @holds_at(a, position)))
 }
 
+// A real symmetric matrix is Hermitian too, so the plainest symmetry is tried first.
+pub fn Symmetry.detect(a: Matrix) -> Symmetry {
+  claim has_symmetry(a, result)
+  claim every other: Symmetry {
+    if result is :general and has_symmetry(a, other) { other is :general }
+  }
+
+  [Symmetry.symmetric, Symmetry.skew, Symmetry.hermitian].first_where(kind => kind.holds_for(a))
+    else :general
+}
+
 // Returns the first stored entry, in column order, that disagrees with its mirror.
 pub fn Symmetry.first_breach(self, a: Matrix) -> Position? {
   in_column_order(a.entries.keys().filter(position => not @holds_at(a, position))).first()
