@@ -1,0 +1,25 @@
+#!/bin/sh
+# Runs the built program, $PROGRAM, on a matrix of a million entries. It runs in an empty folder.
+set -e
+
+# A symmetric matrix, listed backward and in full, with each half spelled differently.
+awk -v n=500001 'BEGIN {
+  print "%%MatrixMarket matrix coordinate real general"
+  print n, n, 2 * (n - 1)
+  for (i = n - 1; i >= 1; i--) { print i, i + 1, i ".250"; print i + 1, i, i "25D-02" }
+}' > full.mtx
+
+awk -v n=500001 'BEGIN {
+  print "%%MatrixMarket matrix coordinate real symmetric"
+  print n, n, n - 1
+  for (i = 1; i < n; i++) print i + 1, i, i ".25"
+}' > expected.mtx
+
+"$PROGRAM" check full.mtx > report
+grep -q 'symmetry: *symmetric$' report
+
+"$PROGRAM" rewrite full.mtx -o half.mtx
+cmp expected.mtx half.mtx
+
+"$PROGRAM" compare full.mtx half.mtx > verdict
+grep -qx 'same matrix' verdict
