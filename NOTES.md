@@ -5,6 +5,8 @@
 - **Does a stored zero agree with a mirror that isn't stored?** In value it does, so the matrix is reported as symmetric. But symmetric storage would add or lose a stored zero, so it's written as general until zeros are dropped. The same goes for zeros on the diagonal of a sparse skew-symmetric matrix.
 - **If a symmetric file lists both halves of a pair, are they duplicates?** Taken as no: a mirror entry is implied only where the file doesn't list it. Halves that agree count once, under any policy, where some libraries would add them up. Halves that disagree show that the header is wrong.
 - **Is a pattern the same as a matrix of ones?** Taken as no, since libraries fill in a pattern's values in different ways.
+- **May the field change?** Taken as yes: it's the narrowest that holds every value. Complex values with no imaginary part become real, and whole numbers that fit in 64 bits become integer. So "faithful" is about values, and a bug that depends on the element type needs the original file.
+- **What about NaN, infinity and -0?** The first two aren't decimals, and are refused. -0 is the decimal 0, and is written as 0.
 
 ## Rules that always hold
 1. A rewritten file holds my matrix exactly. No value is rounded, moved, lost or made up.
@@ -14,3 +16,13 @@
 5. Two files are called the same just when they have the same size and the same value at every position.
 6. Nothing is guessed for me. Duplicates are settled only by the policy that I chose, and a header that leaves the matrix in doubt is overruled only if I ask.
 7. The output is sorted, and apart from comments it depends only on the entries stored, and not on how the input listed them.
+
+## Other rules
+- Two limits aren't in the spec. An exponent has to be within 10^18 of zero. `--duplicates sum` refuses to add two nonzero values whose last digits are more than 100,000 places apart, since two short lines could otherwise ask for billions of digits.
+- "Most compact" means the fewest numbers listed. A real value is written in the shorter of plain and scientific notation, and an integer always in full.
+- With `--drop-zeros` the output lists no zeros, even if an array with them would be shorter.
+- Duplicates that sum to zero leave a stored zero. A pattern's duplicates count once under any policy but `reject`.
+- If several symmetries fit, the order of choice is symmetric, skew-symmetric, Hermitian. The exception is an array of zeros, which is shortest as skew-symmetric.
+- A header that's true but wider than it need be, such as general for a symmetric matrix, isn't a mistake.
+- Comments are kept in order, without the spaces around them, and are all written after the banner. Blank lines, CR LF, a byte-order mark and any case in the banner are accepted.
+- `-o` replaces its file all at once, and refuses to name the input.
