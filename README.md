@@ -80,4 +80,6 @@ These are proved of numbers and matrices once they're in memory:
 - Two matrices are called the same just when their sizes and all their values match, and both or neither are patterns.
 - Without `--repair`, a file that was found to be in doubt isn't loaded for `rewrite` or `compare`.
 
-These are only tested: reading and printing text, numbers included; finding a header's mistakes, and judging which leave doubt; totalling duplicates under `sum`; choosing the array format and the integer field; how the steps are joined; and the reports and exit codes. The tests compare whole outputs with a plain model on generated files, damage files at random, and cut the power while `-o` saves.
+The proofs share a few short definitions with the code, which are only tested: a complex value's negative and conjugate, whether it's real or zero, which triangle a file lists, and that a gap counts as zero.
+
+These are only tested too: reading and printing text, numbers included; finding a header's mistakes, and judging which leave doubt; totalling duplicates under `sum`; choosing the array format and the integer field; how the steps are joined; and the reports and exit codes. The tests compare whole outputs with a plain model on generated files, damage files at random, and cut the power while `-o` saves.
