@@ -2,7 +2,7 @@
 import ./banner { Banner, Field, Format }
 import ./matrix { Matrix, Position, in_column_order }
 import ./mirrors { expanded_at }
-import ./symmetry { Symmetry, has_symmetry }
+import ./symmetry { Symmetry, has_symmetry, is_listed }
 
 pub fn choose_form(a: Matrix) -> Banner {
   // Symmetric storage is chosen only when every mirrored pair agrees.
@@ -25,7 +25,7 @@ pub fn choose_form(a: Matrix) -> Banner {
 // Expanding the listed part gives back what the matrix stores. A skew array implies zeros on its
 // diagonal.
 spec fn is_faithful(a: Matrix, format: Format, symmetry: Symmetry) -> Bool {
-  listed = a.entries.filter((position, _) => symmetry.lists(position))
+  listed = a.entries.filter((position, _) => is_listed(symmetry, position))
   every position: Position {
     if format is :array and symmetry is :skew and position.row == position.column {
       a.value_at(position).is_zero()
@@ -76,7 +76,7 @@ fn fits(a: Matrix, format: Format, symmetry: Symmetry) -> Bool {
 // Returns the positions that a file with this symmetry lists, in the order that it lists them.
 pub fn listed_positions(a: Matrix, symmetry: Symmetry) -> List<Position> {
   claim every position: Position {
-    result.has(position) == (a.entries.has(position) and symmetry.lists(position))
+    result.has(position) == (a.entries.has(position) and is_listed(symmetry, position))
   }
 
   claim every i in 1..result.size {

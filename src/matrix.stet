@@ -1,5 +1,5 @@
 // A matrix apart from any file, and what it means for two of them to be the same.
-import ./value { Value }
+import ./value { Exact, Value }
 
 // Rows and columns count from 1, as they do in a file.
 pub data Position { row: Int, column: Int }
@@ -9,6 +9,8 @@ pub Position is Shown {
 }
 
 pub fn Position.is_diagonal(self) -> Bool { @row == @column }
+
+pub spec fn Position.transposed(self) -> Position { Position { row: @column, column: @row } }
 
 pub data Shape { rows: Int, columns: Int }
 
@@ -21,6 +23,13 @@ pub Shape is Shown {
 pub data Matrix { shape: Shape, is_pattern: Bool, entries: Map<Position, Value> }
 
 pub fn Matrix.value_at(self, position: Position) -> Value {
+  // A gap counts as zero.
+  claim if @entries.has(position) {
+    result == @entries[position]
+  } else {
+    result.exact() == Exact.zero()
+  }
+
   if @entries.get(position) is some(stored) { stored } else { Value.zero() }
 }
 

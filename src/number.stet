@@ -21,13 +21,30 @@ pub table Unreadable | reason: Str {
   out_of_range       | "has an exponent beyond 10^18"
 }
 
-pub fn Number.zero() -> Number { Number { coefficient: Integer.from_int(0), exponent: 0 } }
+pub fn Number.zero() -> Number {
+  claim result.exact() == 0
+
+  Number { coefficient: Integer.from_int(0), exponent: 0 }
+}
+
 pub fn Number.one() -> Number { Number { coefficient: Integer.from_int(1), exponent: 0 } }
-pub fn Number.is_zero(self) -> Bool { @coefficient.is_zero() }
+
+pub fn Number.is_zero(self) -> Bool {
+  claim result == (@exact() == 0)
+
+  @coefficient.is_zero()
+}
 
 // The number as a count of 10^unit. It's exact for any unit up to the number's exponent.
 spec fn Number.in_units(self, unit: Int) -> Int {
   @coefficient.value() * power(10, @exponent - unit)
+}
+
+// The number as a count of the finest unit that any number has. This puts all numbers on one scale,
+// where claims can add, negate and compare them as plain integers.
+pub spec fn Number.exact(self) -> Int {
+  opaque
+  @in_units(-max_exponent)
 }
 
 // Two numbers are `==` just when they have the same value.
@@ -38,8 +55,29 @@ pub proof fn equality_is_exact(a: Number, b: Number) {
   a.coefficient.equals_by_value(b.coefficient)
 }
 
+// The same holds on the common scale.
+pub proof fn equal_if_exactly_equal(a: Number, b: Number) {
+  about a.exact(), b.exact()
+  claim (a == b) == (a.exact() == b.exact())
+
+  unit = min(a.exponent, b.exponent)
+  equality_is_exact(a, b)
+  rescale(a, unit)
+  rescale(b, unit)
+}
+
+proof fn rescale(number: Number, unit: Int) {
+  require -max_exponent <= unit, unit <= number.exponent or number.coefficient.value() == 0
+  claim number.exact() == number.in_units(unit) * power(10, unit + max_exponent)
+
+  if unit <= number.exponent {
+    big.exponents_add(10, number.exponent - unit, unit + max_exponent)
+  }
+}
+
 pub fn Number.negated(self) -> Number {
   claim result.exponent == @exponent and result.coefficient.value() == -@coefficient.value()
+  claim result.exact() == -@exact()
 
   Number { coefficient: @coefficient.neg(), exponent: @exponent }
 }

@@ -1,6 +1,6 @@
 // The symmetries that Matrix Market knows, and whether a matrix has them.
 import ./matrix { Matrix, Position, in_column_order }
-import ./value { Value }
+import ./value { Exact, Value }
 
 pub table Symmetry | word: Str {
   general          | "general"
@@ -9,13 +9,40 @@ pub table Symmetry | word: Str {
   hermitian        | "hermitian"
 }
 
+// These three are the textbook definitions. They call none of the code that's checked against them.
+pub spec fn has_symmetry(a: Matrix, symmetry: Symmetry) -> Bool {
+  symmetry is :general
+    or (a.shape.rows == a.shape.columns and every position: Position {
+      pair_agrees(symmetry, a.value_at(position).exact(), a.value_at(position.transposed()).exact())
+    })
+}
+
+pub spec fn pair_agrees(symmetry: Symmetry, here: Exact, across: Exact) -> Bool {
+  match symmetry {
+    :general => true
+    :symmetric => across.real == here.real and across.imaginary == here.imaginary
+    :skew => across.real == -here.real and across.imaginary == -here.imaginary
+    :hermitian => across.real == here.real and across.imaginary == -here.imaginary
+  }
+}
+
+// A symmetry leaves out what's above the diagonal, and skew symmetry leaves out the diagonal too.
+pub spec fn is_listed(symmetry: Symmetry, position: Position) -> Bool {
+  if position.column > position.row { return symmetry is :general }
+  position.column < position.row or symmetry is not :skew
+}
+
 // In a general matrix, each entry is tied only to itself.
 pub fn Symmetry.mirror(self, position: Position) -> Position {
+  claim result == if self is :general { position } else { position.transposed() }
+
   if self is :general { position } else { Position { row: position.column, column: position.row } }
 }
 
 // Returns what has to be at an entry's mirror.
 pub fn Symmetry.mirror_value(self, stored: Value) -> Value {
+  claim pair_agrees(self, stored.exact(), result.exact())
+
   match self {
     :general | :symmetric => stored
     :skew => stored.negated()
@@ -25,26 +52,13 @@ pub fn Symmetry.mirror_value(self, stored: Value) -> Value {
 
 // Returns true if the position is in the part that a file with this symmetry lists.
 pub fn Symmetry.lists(self, position: Position) -> Bool {
+  claim result == is_listed(self, position)
+
   match self {
     :general => true
     :symmetric | :hermitian => position.row >= position.column
     :skew => position.row > position.column
   }
-}
-
-// The textbook definitions.
-pub spec fn has_symmetry(a: Matrix, symmetry: Symmetry) -> Bool {
-  symmetry is :general
-    or (a.shape.rows == a.shape.columns and every position: Position {
-      here = a.value_at(position)
-      across = a.value_at(Position { row: position.column, column: position.row })
-      match symmetry {
-        :general => true
-        :symmetric => across == here
-        :skew => across == here.negated()
-        :hermitian => across == here.conjugate()
-      }
-    })
 }
 
 // This is about values alone, so a stored zero agrees with a mirror that isn't stored.
@@ -72,5 +86,8 @@ pub fn Symmetry.first_breach(self, a: Matrix) -> Position? {
 }
 
 fn Symmetry.holds_at(self, a: Matrix, position: Position) -> Bool {
+  claim result
+    == pair_agrees(self, a.value_at(position).exact(), a.value_at(position.transposed()).exact())
+
   a.value_at(@mirror(position)) == @mirror_value(a.value_at(position))
 }

@@ -3,10 +3,38 @@ import ./number { Number }
 
 pub data Value { real: Number, imaginary: Number }
 
-pub fn Value.of(take real: Number) -> Value { Value { real, imaginary: Number.zero() } }
-pub fn Value.zero() -> Value { Value.of(Number.zero()) }
-pub fn Value.is_zero(self) -> Bool { @real.is_zero() and @imaginary.is_zero() }
-pub fn Value.is_real(self) -> Bool { @imaginary.is_zero() }
+// A value as claims see it. Its parts are plain integers, so its arithmetic uses no code of ours.
+pub spec data Exact { real: Int, imaginary: Int }
+
+pub spec fn Exact.zero() -> Exact { Exact { real: 0, imaginary: 0 } }
+
+pub spec fn Value.exact(self) -> Exact {
+  Exact { real: @real.exact(), imaginary: @imaginary.exact() }
+}
+
+pub fn Value.of(take real: Number) -> Value {
+  claim result.real == real and result.imaginary.exact() == 0
+
+  Value { real, imaginary: Number.zero() }
+}
+
+pub fn Value.zero() -> Value {
+  claim result.exact() == Exact.zero()
+
+  Value.of(Number.zero())
+}
+
+pub fn Value.is_zero(self) -> Bool {
+  claim result == (@exact() == Exact.zero())
+
+  @real.is_zero() and @imaginary.is_zero()
+}
+
+pub fn Value.is_real(self) -> Bool {
+  claim result == (@imaginary.exact() == 0)
+
+  @imaginary.is_zero()
+}
 
 pub fn Value.negated(self) -> Value {
   Value { real: @real.negated(), imaginary: @imaginary.negated() }
