@@ -1,4 +1,6 @@
 // Exact decimal numbers, with any number of digits.
+part proofs/arithmetic
+
 import big { Integer, power }
 import system
 
@@ -66,20 +68,30 @@ pub proof fn equal_if_exactly_equal(a: Number, b: Number) {
   rescale(b, unit)
 }
 
-proof fn rescale(number: Number, unit: Int) {
-  require -max_exponent <= unit, unit <= number.exponent or number.coefficient.value() == 0
-  claim number.exact() == number.in_units(unit) * power(10, unit + max_exponent)
-
-  if unit <= number.exponent {
-    big.exponents_add(10, number.exponent - unit, unit + max_exponent)
-  }
-}
-
 pub fn Number.negated(self) -> Number {
   claim result.exponent == @exponent and result.coefficient.value() == -@coefficient.value()
   claim result.exact() == -@exact()
 
   Number { coefficient: @coefficient.neg(), exponent: @exponent }
+}
+
+// Whether two `exact()` values can be added within the limits. Those are repeated from NOTES.md, so
+// that a change to a constant is noticed.
+pub spec fn can_add(a: Int, b: Int) -> Bool {
+  a == 0
+    or b == 0
+    or (-100_000 <= last_place(a) - last_place(b) <= 100_000
+      and last_place(a + b) <= 1_000_000_000_000_000_000)
+}
+
+// The power of ten that the last nonzero digit stands for.
+spec fn last_place(exact: Int) -> Int { trailing_zeros(exact) - max_exponent }
+
+spec fn trailing_zeros(count: Int) -> Int {
+  decreases if count < 0 { -count } else { count }
+  claim result >= 0
+
+  if count == 0 or count % 10 != 0 { 0 } else { 1 + trailing_zeros(count / 10) }
 }
 
 // Returns the exact sum, or none if it's too large to write out.
@@ -90,11 +102,24 @@ pub fn Number.plus(self, other: Number) -> Number? {
       and (sum.is_zero() or sum.exponent >= finest)
   }
 
+  claim if result is some(sum) { sum.exact() == @exact() + other.exact() }
+  claim (result is not none) == can_add(@exact(), other.exact())
+
+  proof {
+    zeros_follow_exponent(self)
+    zeros_follow_exponent(other)
+  }
+
   if @is_zero() { return other }
   if other.is_zero() { return self }
   if (@exponent - other.exponent).abs() > max_sum_gap { return none }
 
   unit = min(@exponent, other.exponent)
+  proof {
+    rescale(self, unit)
+    rescale(other, unit)
+  }
+
   normalized(@scaled_to(unit).add(other.scaled_to(unit)), unit)
 }
 
@@ -115,11 +140,19 @@ fn Number.scaled_to(self, unit: Exponent) -> Integer {
 
 // Returns `count * 10^unit`, or none if its exponent is out of range.
 fn normalized(count: Integer, unit: Exponent) -> Number? {
+  spec exact = count.value() * power(10, unit + max_exponent)
   claim if result is some(number) {
     number.in_units(unit) == count.value() and (number.is_zero() or number.exponent >= unit)
   }
 
+  claim if result is some(number) { number.exact() == exact } by {
+    if result is some(found) { rescale(found, unit) }
+  }
+
+  claim (result is none) == (last_place(exact) > max_exponent)
+
   if count.is_zero() { return Number.zero() }
+  proof shift_adds_zeros(count.value(), unit + max_exponent)
 
   // The step doubles while it succeeds, so that a long run of zeros takes few divisions.
   var coefficient = count, exponent = unit, step = 1
@@ -127,9 +160,11 @@ fn normalized(count: Integer, unit: Exponent) -> Number? {
     invariant step >= 1 and exponent >= unit
     invariant coefficient.value() * power(10, exponent - unit) == count.value()
 
+    proof shift_adds_zeros(coefficient.value(), exponent - unit)
     division = coefficient.div_rem_truncated(power_of_ten(step)) else panic("10^step isn't 0")
     if division.remainder.is_zero() {
       proof big.exponents_add(10, step, exponent - unit)
+      proof shift_adds_zeros(division.quotient.value(), step)
       coefficient = division.quotient
       exponent = try Exponent.of(exponent + step)
       step *= 2

@@ -1,5 +1,5 @@
 // The value of a matrix entry. Real and integer values are those whose imaginary part is zero.
-import ./number { Number }
+import ./number { Number, can_add }
 
 pub data Value { real: Number, imaginary: Number }
 
@@ -7,6 +7,10 @@ pub data Value { real: Number, imaginary: Number }
 pub spec data Exact { real: Int, imaginary: Int }
 
 pub spec fn Exact.zero() -> Exact { Exact { real: 0, imaginary: 0 } }
+
+pub spec fn Exact.can_add(self, other: Exact) -> Bool {
+  can_add(@real, other.real) and can_add(@imaginary, other.imaginary)
+}
 
 pub spec fn Value.exact(self) -> Exact {
   Exact { real: @real.exact(), imaginary: @imaginary.exact() }
@@ -44,6 +48,12 @@ pub fn Value.conjugate(self) -> Value { Value { real: @real, imaginary: @imagina
 
 // Returns the exact sum, or none if it's too large to write out.
 pub fn Value.plus(self, other: Value) -> Value? {
+  claim (result is not none) == @exact().can_add(other.exact())
+  claim if result is some(sum) {
+    sum.real.exact() == @real.exact() + other.real.exact()
+      and sum.imaginary.exact() == @imaginary.exact() + other.imaginary.exact()
+  }
+
   Value { real: try @real.plus(other.real), imaginary: try @imaginary.plus(other.imaginary) }
 }
 
