@@ -1,8 +1,9 @@
 // Exact decimal numbers, with any number of digits.
-part proofs/arithmetic
+part proofs/arithmetic, proofs/digits
 
 import big { Integer, power }
 import system
+import ./spelling { Spelling, are_digits, is_suffix, letter_size, sign_size }
 
 const max_exponent = 1_000_000_000_000_000_000
 
@@ -179,18 +180,46 @@ fn normalized(count: Integer, unit: Exponent) -> Number? {
 const significand_chars = ascii_set("0123456789.")
 const exponent_letters = ascii_set("eEdDqQ")
 
+// The number is exactly what the spelling stands for.
+pub spec fn Number.is_spelled(self, spelling: Spelling) -> Bool {
+  spelling.is_valid()
+    and @in_units(spelling.unit()) == spelling.count()
+    and (spelling.count() == 0 or spelling.unit() <= @exponent)
+}
+
+// The limit is on the place of the last nonzero digit.
+spec fn is_in_range(spelling: Spelling) -> Bool {
+  place = spelling.unit() + trailing_zeros(spelling.count())
+  fits_64_bits(spelling.written_exponent())
+    and (spelling.count() == 0 or -1_000_000_000_000_000_000 <= place <= 1_000_000_000_000_000_000)
+}
+
+spec fn fits_64_bits(n: Int) -> Bool { -(1 << 63) <= n < (1 << 63) }
+
 // Reads a number as C or Fortran prints it: 1500, 1.5e3, .15D+04 or 0.15+004.
 pub fn Number.parse(word: Str) -> Number {
+  spec written = Spelling.of(word)
+  claim succeeds == (written.is_valid() and is_in_range(written))
+  claim if succeeds { result.is_spelled(written) }
+
   unsigned = without_sign(word)
   end = unsigned.skip(0, significand_chars)
   if end == 0 and names_non_finite(unsigned) { fail Unreadable.not_finite }
 
   (whole, fraction) = unsigned[..end].cut('.')
   digits = whole + (fraction else "")
+  prove written.whole == whole and written.whole + written.fraction == digits
+  prove are_digits(written.whole)
+  prove digits.has('.') == not are_digits(written.fraction)
   if digits.is_empty() or digits.has('.') { fail Unreadable.malformed }
   written_exponent = parse_exponent(unsigned[end..])
+  prove written.is_valid() and written.written_exponent() == written_exponent
+  prove are_digits(digits)
+  prove (written.sign == "-") == word.starts_with("-")
 
+  proof if every digit in digits.bytes { digit == '0' } { zeros_at_end(digits, 0) }
   last = digits.bytes.find_last_where(digit => digit != '0') else return Number.zero()
+  proof significant_digits(written, last)
   magnitude =
     big.Nat.parse_decimal(digits[..last + 1], system.no_limit) else panic("only digits are left")
   exponent = written_exponent.checked_add(whole.size - (last + 1)) else fail Unreadable.out_of_range
@@ -200,10 +229,16 @@ pub fn Number.parse(word: Str) -> Number {
   }
 }
 
-fn without_sign(word: Str) -> Str { word.strip_prefix("-") else word.trim_prefix("+") }
+fn without_sign(word: Str) -> Str {
+  claim result == word.bytes[sign_size(word)..]
+
+  word.strip_prefix("-") else word.trim_prefix("+")
+}
 
 // Returns true for digits with an optional sign, however many there are.
 pub fn is_integer_text(word: Str) -> Bool {
+  claim result == (parsed_int(word) is not none)
+
   digits = without_sign(word)
   not digits.is_empty() and digits.bytes.all(byte => byte.is_digit())
 }
@@ -212,6 +247,12 @@ fn names_non_finite(word: Str) -> Bool { word.lower_ascii() is "nan" | "inf" | "
 
 // Fortran leaves out the letter when an exponent has three digits, so it's optional.
 fn parse_exponent(suffix: Str) -> Int {
+  proved require suffix.is_empty() or not suffix[0].is_digit()  // The significand took those.
+  spec letter = suffix.bytes[..letter_size(suffix)]
+  spec exponent = suffix.bytes[letter_size(suffix)..]
+  claim succeeds == (is_suffix(letter, exponent) and fits_64_bits(parsed_int(exponent) else 0))
+  claim if succeeds { result == (parsed_int(exponent) else 0) }
+
   if suffix.is_empty() { return 0 }
   signed = if exponent_letters.has(suffix[0]) { suffix[1..] } else { suffix }
   if not is_integer_text(signed) { fail Unreadable.malformed }

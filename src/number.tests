@@ -57,6 +57,12 @@ test "an exponent out of range is refused" {
   expect Number.parse(word) fails :out_of_range
 }
 
+test "the limit is on the place of the last nonzero digit" {
+  expect Number.parse("0.1e1000000000000000001") == Number.parse("1e1000000000000000000")
+  expect Number.parse("10e-1000000000000000001") == Number.parse("1e-1000000000000000000")
+  expect Number.parse(each("1e1000000000000000001", "1.5e-1000000000000000000")) fails :out_of_range
+}
+
 test "a number prints in the shorter notation" {
   word = each(
     "0",
