@@ -1,9 +1,9 @@
 // Exact decimal numbers, with any number of digits.
-part proofs/arithmetic, proofs/digits
+part proofs/arithmetic, proofs/digits, proofs/printing
 
 import big { Integer, power }
 import system
-import ./spelling { Spelling, are_digits, is_suffix, letter_size, sign_size }
+import ./spelling { Spelling, are_digits, has_one_spelling, is_suffix, letter_size, sign_size }
 
 const max_exponent = 1_000_000_000_000_000_000
 
@@ -259,24 +259,61 @@ fn parse_exponent(suffix: Str) -> Int {
   signed.to_int() else fail Unreadable.out_of_range
 }
 
+// The word spells the number, with an exponent that's short enough to read.
+pub spec fn Number.is_written_as(self, word: [u8]) -> Bool {
+  opaque
+  @is_spelled(Spelling.of(word)) and fits_64_bits(Spelling.of(word).written_exponent())
+}
+
+// However a number is written, it's read as that same number.
+pub proof fn any_spelling_reads_back(number: Number, word: Str) {
+  require number.is_written_as(word)
+  claim Number.parse(word) == number
+
+  spelling_fixes_number(number, Spelling.of(word))
+  if Number.parse(word) returns parsed {
+    spelling_fixes_number(parsed, Spelling.of(word))
+    parsed.coefficient.equals_by_value(number.coefficient)
+  }
+}
+
+// So every number that's printed reads back the same.
+pub proof fn printed_number_reads_back(number: Number) {
+  claim Number.parse(number.text()) == number
+
+  if number.text() returns word { any_spelling_reads_back(number, word) }
+}
+
 // A number prints in plain notation, unless scientific notation is shorter.
 pub Number is Shown {
   fn text(self) -> Text {
+    claim @is_written_as(result)
+
     digits = @coefficient.magnitude.decimal()
     point = digits.size + @exponent
     scientific = scientific_notation(digits, point)
     is_shorter = scientific.size < plain_size(digits.size, point)
     unsigned = if is_shorter { scientific } else { plain_notation(digits, point) }
+    proof signed_notation(
+      self,
+      if is_shorter { scientific_spelling(digits, point) } else { plain_spelling(digits, point) },
+    )
     if @coefficient.negative { "-{unsigned}" } else { unsigned }
   }
 }
 
 // In these three, the decimal point is `point` places to the right of the start of the digits.
 fn scientific_notation(digits: Str, point: Int) -> Text {
+  proved require digits.size > 0 and are_digits(digits)
+  claim result == scientific_spelling(digits, point).word()
+
   if digits.size == 1 { "{digits}e{point - 1}" } else { "{digits[..1]}.{digits[1..]}e{point - 1}" }
 }
 
 fn plain_notation(digits: Str, point: Int) -> Text {
+  proved require digits.size > 0 and are_digits(digits)
+  claim result == plain_spelling(digits, point).word()
+
   if point <= 0 { return "0.{"0".repeat(-point)}{digits}" }
   if point < digits.size { return "{digits[..point]}.{digits[point..]}" }
   digits + "0".repeat(point - digits.size)

@@ -99,6 +99,20 @@ test "what's printed reads back the same" (whole: Int, fraction: u64, exponent: 
   expect Number.parse("{number}") == number
 }
 
+type DoubleExponent = Int where -400 <= it <= 400
+
+test "so does one with any exponent up to the limit" (
+  digits: Int,
+  double: DoubleExponent,
+  wide: Exponent,
+  margin: u8,
+) {
+  exponent = each(Int(double), wide, max_exponent - Int(margin), Int(margin) - max_exponent)
+  number = Number.parse("{digits}7e{exponent}")
+  expect number.exponent == exponent
+  expect Number.parse("{number}") == number
+}
+
 test "any text is read or refused, without a panic" (word: Text) {
   _ = Number.parse(word) catch _ { return }
 }

@@ -2,12 +2,12 @@
 
 // The pieces of a number such as -1.50D+03, any of which may be empty.
 pub spec data Spelling {
-  sign: List<u8>,
-  whole: List<u8>,
-  point: List<u8>,
-  fraction: List<u8>,
-  letter: List<u8>,
-  exponent: List<u8>,
+  sign: List<u8> = [],
+  whole: List<u8> = [],
+  point: List<u8> = [],
+  fraction: List<u8> = [],
+  letter: List<u8> = [],
+  exponent: List<u8> = [],
 }
 
 pub spec fn Spelling.word(self) -> [u8] {

@@ -10,6 +10,17 @@ proof fn zeros_at_end(digits: [u8], from: Int) {
   if from < digits.size { zeros_at_end(digits[..digits.size - 1], from) }
 }
 
+proof fn zeros_at_start(count: Int, digits: [u8]) {
+  decreases digits.size
+  claim value_of_digits(repeated_byte('0', count) + digits, 10) == value_of_digits(digits, 10)
+
+  if digits.size == 0 {
+    zeros_at_end(repeated_byte('0', count), 0)
+  } else {
+    zeros_at_start(count, digits[..digits.size - 1])
+  }
+}
+
 // What the digits up to the last nonzero one say about the whole spelling.
 proof fn significant_digits(spelling: Spelling, last: Int) {
   spec digits = spelling.whole + spelling.fraction
