@@ -7,6 +7,7 @@ pub table Format | index_words: Size {
   array          | 0
 }
 
+// These are in order, from the narrowest to the widest.
 pub table Field | value_words: Size {
   pattern       | 0
   integer       | 1

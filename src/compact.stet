@@ -18,6 +18,12 @@ pub fn choose_form(a: Matrix) -> Banner {
     }
   }
 
+  // The field is the narrowest that can hold every value.
+  claim can_hold(result.field, a)
+  claim every other: Field {
+    if can_hold(other, a) { Int(result.field) <= Int(other) }
+  }
+
   format: Format = if is_full(a) { :array } else { :coordinate }
   Banner { format, field: narrowest_field(a), symmetry: choose_symmetry(a, format) }
 }
@@ -31,6 +37,16 @@ spec fn is_faithful(a: Matrix, format: Format, symmetry: Symmetry) -> Bool {
       a.value_at(position).is_zero()
     } else {
       expanded_at(listed, symmetry, position) == a.entries.get(position)
+    }
+  }
+}
+
+spec fn can_hold(field: Field, a: Matrix) -> Bool {
+  (field is :pattern) == a.is_pattern and every _, stored in a.entries {
+    match field {
+      :pattern | :complex => true
+      :real => stored.imaginary.exact() == 0
+      :integer => stored.imaginary.exact() == 0 and stored.real.is_int()
     }
   }
 }

@@ -124,8 +124,16 @@ pub fn Number.plus(self, other: Number) -> Number? {
   normalized(@scaled_to(unit).add(other.scaled_to(unit)), unit)
 }
 
+// A coefficient doesn't end in 0, so a number with a negative exponent isn't whole.
+pub spec fn Number.is_int(self) -> Bool { @exponent >= 0 and fits_64_bits(@in_units(0)) }
+
 // Returns none unless the number is whole and fits in an Int.
 pub fn Number.to_int(self) -> Int? {
+  claim (result is not none) == @is_int()
+  claim if result is some(n) { n == @in_units(0) and @is_written_as(signed_decimal(n)) }
+
+  proof if @is_int() { integer_notation(self) }
+  proof if @exponent > 18 { too_large_for_int(self) }
   if not 0 <= @exponent <= 18 { return none }  // 10^19 is already too large.
   @scaled_to(0).to_int()
 }

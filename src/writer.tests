@@ -50,6 +50,15 @@ test "the field is the narrowest that holds every value" {
   expect rewritten("array real general; 1 2; 1e300; 2") == "array real general; 1 2; 1e300; 2"
 }
 
+test "the integer field stops at 64 bits" {
+  lines = each(
+    "array integer general; 1 2; 9223372036854775807; -9223372036854775808",
+    "array real general; 1 2; 9223372036854775808; 1",
+    "array real general; 1 2; 1; -9223372036854775809",
+  )
+  expect rewritten(lines) == lines
+}
+
 test "an empty matrix keeps its size" {
   expect rewritten("coordinate real general; 3 3 0") == "coordinate integer symmetric; 3 3 0"
   expect rewritten("coordinate pattern general; 3 2 0") == "coordinate pattern general; 3 2 0"

@@ -30,3 +30,12 @@ proof fn zeros_follow_exponent(number: Number) {
     shift_adds_zeros(number.coefficient.value(), number.exponent + max_exponent)
   }
 }
+
+proof fn too_large_for_int(number: Number) {
+  require number.exponent >= 19
+  claim not number.is_int()
+
+  big.exponents_add(10, 19, number.exponent - 19)
+  prove power(10, 19) > (1 << 63) by { unfold power(10, 19) 20 }
+  prove power(10, number.exponent) > (1 << 63)
+}

@@ -64,6 +64,18 @@ proof fn signed_notation(number: Number, unsigned: Spelling) {
   prove number.is_spelled(signed)
 }
 
+proof fn integer_notation(number: Number) {
+  require number.exponent >= 0
+  claim number.is_written_as(signed_decimal(number.in_units(0)))
+
+  n = number.in_units(0)
+  magnitude = if n < 0 { -n } else { n }
+  written = Spelling { sign: if n < 0 { "-" } else { "" }, whole: decimal(magnitude) }
+  decimal_back(magnitude)
+  prove written.word() == signed_decimal(n)
+  has_one_spelling(written)
+}
+
 // A spelling stands for only one number.
 proof fn spelling_fixes_number(number: Number, spelling: Spelling) {
   require number.is_spelled(spelling)
