@@ -24,6 +24,11 @@ pub Banner is Shown {
 pub fn Banner.line(self) -> Text { "%%MatrixMarket matrix {self}" }
 
 pub fn Banner.read(edit input: Source) -> Banner {
+  // It takes exactly one line. What it makes of that line is only tested.
+  claim if succeeds {
+    (old input).lines_left().size > 0 and input.lines_left() == (old input).lines_left()[1..]
+  }
+
   expected = "expected '%%MatrixMarket matrix FORMAT FIELD SYMMETRY'"
   raw = input.next_raw() else fail Invalid { line: 1, reason: "the file is empty" }
   text = raw.utf8_lossy().lower_ascii()

@@ -18,13 +18,46 @@ pub data Line { number: Int, words: List<Str> }
 
 const byte_order_mark: [u8; 3] = [0xef, 0xbb, 0xbf]
 
+pub type Words = List<List<u8>>
+
+// A file's lines that aren't blank, without the spaces around them.
+pub spec fn file_lines(contents: [u8]) -> List<List<u8>> {
+  lines_of(if contents.starts_with([0xef, 0xbb, 0xbf]) { contents[3..] } else { contents })
+}
+
+spec fn lines_of(text: [u8]) -> List<List<u8>> {
+  opaque
+  text.parts('\n').map(line => line.trim()).filter(line => line.size > 0)
+}
+
+// The words of each line that isn't a comment.
+pub spec fn data_in(lines: [List<u8>]) -> List<Words> {
+  opaque
+  lines.filter(line => not line.starts_with("%")).map(line => line.word_list())
+}
+
+pub spec fn Source.lines_left(self) -> List<List<u8>> { lines_of(@rest) }
+pub spec fn Source.data_left(self) -> List<Words> { data_in(@lines_left()) }
+pub spec fn Line.as_words(self) -> Words { @words.map(word => word.bytes) }
+
 pub fn Source.new(contents: [u8]) -> Source {
+  claim result.lines_left() == file_lines(contents)
+
   Source { rest: contents.strip_prefix(byte_order_mark) else contents }
 }
 
 // Returns the next line that isn't blank, without the spaces around it.
 pub fn Source.next_raw(edit self) -> [u8]? {
+  claim if result is some(line) {
+    (old self).lines_left() == [line] + @lines_left()
+  } else {
+    (old self).lines_left().size == 0
+  }
+
   while not @rest.is_empty() {
+    invariant @lines_left() == (old self).lines_left()
+
+    proof first_line_and_rest(@rest)
     (line, after) = @rest.cut('\n')
     @rest = after else @rest[@rest.size..]
     @line_number += 1
@@ -34,9 +67,33 @@ pub fn Source.next_raw(edit self) -> [u8]? {
   none
 }
 
+proof fn first_line_and_rest(text: [u8]) {
+  spec first = text.cut('\n').0.trim()
+  spec rest = lines_of(text.cut('\n').1 else [])
+  claim lines_of(text) == if first.size > 0 { [first] + rest } else { rest }
+
+  prove lines_of([]).size == 0
+  if text.cut('\n').1 is some(after) {
+    prove text.parts('\n') == [text.cut('\n').0] + after.parts('\n')
+  } else {
+    prove text.parts('\n') == [text]
+  }
+}
+
 // Returns the next line of data, and keeps any comments that come before it.
 pub fn Source.next_line(edit self) -> Line? {
+  // No line of data is skipped, repeated or changed.
+  claim if succeeds {
+    if result is some(line) {
+      (old self).data_left() == [line.as_words()] + @data_left()
+    } else {
+      (old self).data_left().size == 0
+    }
+  }
+
   loop {
+    invariant @data_left() == (old self).data_left()
+
     raw = try @next_raw()
     if raw.starts_with("%") {
       @comments.push(raw)
@@ -51,11 +108,17 @@ pub fn Source.next_line(edit self) -> Line? {
 pub fn Line.invalid(self, reason: Str) -> Invalid { Invalid { line: @number, reason } }
 
 pub fn Line.number_at(self, index: Size) -> Number {
+  claim if succeeds { result.is_written_as(@as_words()[index]) }
+
   Number.parse(@words[index]) catch e { fail @invalid("{quoted(@words[index])} {e.reason}") }
 }
 
 // Reads an integer from `low` to `high`. `what` names it in the message.
 pub fn Line.int_at(self, index: Size, what: Str, low: Int, high: Int) -> Int {
+  claim if succeeds {
+    parsed_int(@as_words()[index]) == result and low <= result <= high
+  }
+
   if @words[index].to_int() is some(n) and low <= n <= high { return n }
   fail @invalid("the {what} is {quoted(@words[index])}, but has to be from {low} to {high}")
 }
