@@ -1,6 +1,6 @@
 // Chooses the most compact form that holds exactly the entries that a matrix stores.
 import ./banner { Banner, Field, Format }
-import ./matrix { Matrix, Position, in_column_order }
+import ./matrix { Matrix, Position, in_column_order, is_in_column_order }
 import ./mirrors { expanded_at }
 import ./symmetry { Symmetry, has_symmetry, is_listed }
 
@@ -95,9 +95,7 @@ pub fn listed_positions(a: Matrix, symmetry: Symmetry) -> List<Position> {
     result.has(position) == (a.entries.has(position) and is_listed(symmetry, position))
   }
 
-  claim every i in 1..result.size {
-    (result[i - 1].column, result[i - 1].row) < (result[i].column, result[i].row)
-  }
+  claim is_in_column_order(result)
 
   in_column_order(a.entries.keys().filter(position => symmetry.lists(position)))
 }

@@ -2,10 +2,11 @@
 // are dealt with later.
 import ./banner { Banner, Field, Format }
 import ./flaw { Flaw }
-import ./matrix { Position, Shape }
+import ./file_body { Body, is_array_order, spells_entry, spells_value }
+import ./matrix { Position, Shape, is_in_column_order }
 import ./number { Number, is_integer_text }
-import ./source { Invalid, Line, Source }
-import ./symmetry { Symmetry }
+import ./source { Invalid, Line, Source, Words }
+import ./symmetry { Symmetry, is_listed }
 import ./value { Value }
 
 pub data Entry { line: Int, position: Position, value: Value }
@@ -19,13 +20,40 @@ pub data Listing {
   flaws: List<Flaw> = [],
 }
 
+// There's an entry for each line, in order, with that line's position and exact value.
+pub spec fn Listing.has_entries_of(self, lines: [Words]) -> Bool {
+  positions = @entries.map(entry => entry.position)
+  spell_entries(lines, @actual.format, @actual.field, @entries)
+    and (every entry in @entries { @shape.contains(entry.position) })
+    and (@actual.format is :coordinate
+      or is_array_order(positions, @shape, @actual.symmetry)
+      or is_array_order(positions, @shape, :general))
+}
+
+spec fn spell_entries(lines: [Words], format: Format, field: Field, entries: [Entry]) -> Bool {
+  entries.size == lines.size and every index, entry in entries {
+    spells_entry(lines[index], format, field, entry.position, entry.value)
+  }
+}
+
 pub fn Listing.parse(contents: [u8]) -> Listing {
+  spec body = Body.of(contents)
+  claim if succeeds { body.has_sizes(result.actual.format, result.shape) }
+  claim if succeeds { result.has_entries_of(body.lines) }
+
+  // The header's symmetry is only set aside here if the matrix isn't square.
+  claim if succeeds {
+    result.actual.symmetry
+      == if result.shape.rows == result.shape.columns { result.declared.symmetry } else { :general }
+  }
+
   var input = Source.new(contents)
   declared = Banner.read(edit input)
   banner_line = input.line_number
   sizes = input.next_line()
     else fail Invalid { line: input.line_number, reason: "the file ends before its size line" }
 
+  prove body.sizes == sizes.as_words() and body.lines == input.data_left()
   var listed = Listing.from_header(declared, sizes)
   match listed.actual.format {
     :coordinate => listed.read_coordinates(edit input, size_at(sizes, 2, "number of entries"))
@@ -68,9 +96,29 @@ fn Listing.from_header(declared: Banner, sizes: Line) -> Listing {
   listed
 }
 
+spec fn Listing.has_header_of(self, other: Listing) -> Bool {
+  @declared == other.declared
+    and @shape == other.shape
+    and @actual.format == other.actual.format
+    and @actual.symmetry == other.actual.symmetry
+}
+
 fn Listing.read_coordinates(edit self, edit input: Source, declared_count: Int) {
+  proved require @entries.is_empty() and @actual.format is :coordinate
+  spec lines = (old input).data_left()
+  claim if succeeds { @has_entries_of(lines) }
+  claim @has_header_of(old self)
+
   var values = ValueReader { format: :coordinate, field: @declared.field }
   while input.next_line() is some(line) {
+    invariant @entries.size <= lines.size and input.data_left() == lines[@entries.size..]
+    invariant values.format is :coordinate and values.is_first == @entries.is_empty()
+    invariant every index, entry in @entries {
+      @shape.contains(entry.position)
+        and spells_entry(lines[index], :coordinate, values.field, entry.position, entry.value)
+    }
+
+    prove line.as_words() == lines[@entries.size]
     listed_value = values.read(line)
     position = Position {
       row: line.int_at(0, "row", 1, @shape.rows),
@@ -85,9 +133,24 @@ fn Listing.read_coordinates(edit self, edit input: Source, declared_count: Int) 
 }
 
 fn Listing.read_array(edit self, edit input: Source) {
+  proved require @entries.is_empty() and @actual.format is :array
+  proved require @shape.rows >= 0 and @shape.columns >= 0
+  proved require @actual.symmetry is :general or @shape.rows == @shape.columns
+  spec lines = (old input).data_left()
+  claim if succeeds { @has_entries_of(lines) }
+  claim @has_header_of(old self)
+
   var values = ValueReader { format: :array, field: @declared.field }
   var numbered = List<(Int, Value)>()
-  while input.next_line() is some(line) { numbered.push((line.number, values.read(line))) }
+  while input.next_line() is some(line) {
+    invariant numbered.size <= lines.size and input.data_left() == lines[numbered.size..]
+    invariant values.format is :array and values.is_first == numbered.is_empty()
+    invariant every index, item in numbered { spells_value(lines[index], values.field, item.1) }
+
+    prove line.as_words() == lines[numbered.size]
+    numbered.push((line.number, values.read(line)))
+  }
+
   @note_field(values)
 
   // Some writers list the whole matrix whatever the header says. With any other count, there's no
@@ -106,8 +169,25 @@ fn Listing.read_array(edit self, edit input: Source) {
   }
 
   positions = array_positions(@shape, layout)
+  spec all_values = numbered
   for index, (line, listed_value) in take numbered {
+    invariant @entries.size == index
+    invariant every done, entry in @entries {
+      entry.position == positions[done] and entry.value == all_values[done].1
+    }
+
     @entries.push(Entry { line, position: positions[index], value: listed_value })
+  }
+
+  prove @entries.map(entry => entry.position) == positions
+}
+
+// Twice the number of values that an array lists in its first columns.
+spec fn twice_listed(rows: Int, columns: Int, layout: Symmetry) -> Int {
+  match layout {
+    :general => 2 * rows * columns
+    :symmetric | :hermitian => columns * (2 * rows - columns + 1)
+    :skew => columns * (2 * rows - columns - 1)
   }
 }
 
@@ -121,10 +201,40 @@ fn array_size(shape: Shape, layout: Symmetry) -> i128 {
 }
 
 fn array_positions(shape: Shape, layout: Symmetry) -> List<Position> {
+  proved require shape.rows >= 0 and shape.columns >= 0
+  proved require layout is :general or shape.rows == shape.columns
+  claim is_array_order(result, shape, layout)
+  claim result.size == array_size(shape, layout)
+
   var positions = List<Position>()
   if shape.rows == 0 { return positions }  // It may have far too many columns to loop over.
   for column in 1..=shape.columns {
+    invariant is_in_column_order(positions)
+    invariant every other: Position {
+      positions.has(other)
+        == (shape.contains(other) and is_listed(layout, other) and other.column < column)
+    }
+
+    invariant 2 * positions.size == twice_listed(shape.rows, column - 1, layout)
+
+    spec start = positions.size
+    spec first_row = match layout {
+      :general => 1
+      :skew => column + 1
+      :symmetric | :hermitian => column
+    }
+
     for row in 1..=shape.rows {
+      invariant is_in_column_order(positions)
+      invariant every other: Position {
+        positions.has(other)
+          == (shape.contains(other)
+            and is_listed(layout, other)
+            and (other.column, other.row) < (column, row))
+      }
+
+      invariant positions.size == start + max(row - first_row, 0)
+
       position = Position { row, column }
       if layout.lists(position) { positions.push(position) }
     }
@@ -161,8 +271,15 @@ type ValueReader {
   is_first: Bool = true,
   first_non_integer: Int? = none,  // This is a line number, and is only set for the integer field.
 }
+  claim @first_non_integer is none or (@field is :integer and not @is_first)
 
 fn ValueReader.read(edit self, line: Line) -> Value {
+  claim @format == old @format and not @is_first and (old @is_first or @field == old @field)
+  claim if succeeds {
+    @format.index_words <= line.words.size
+      and spells_value(line.as_words()[@format.index_words..], @field, result)
+  }
+
   start = @format.index_words
   if @is_first { @field = field_for(@field, line.words.size - start) }
   @is_first = false

@@ -18,6 +18,10 @@ pub Shape is Shown {
   fn text(self) -> Text { "{@rows} x {@columns}" }
 }
 
+pub spec fn Shape.contains(self, position: Position) -> Bool {
+  1 <= position.row <= @rows and 1 <= position.column <= @columns
+}
+
 // `entries` has every stored entry, including stored zeros and the mirrors that a file implied.
 // A pattern has positions but no values, and holds a 1 at each.
 pub data Matrix { shape: Shape, is_pattern: Bool, entries: Map<Position, Value> }
@@ -70,6 +74,13 @@ fn differing_positions(a: Matrix, b: Matrix) -> List<Position> {
 
   stored = a.entries.keys() + b.entries.keys().filter(position => not a.entries.has(position))
   in_column_order(stored.filter(position => a.value_at(position) != b.value_at(position)))
+}
+
+// Each position comes after the one before it, so none is repeated.
+pub spec fn is_in_column_order(positions: [Position]) -> Bool {
+  every i in 1..positions.size {
+    (positions[i - 1].column, positions[i - 1].row) < (positions[i].column, positions[i].row)
+  }
 }
 
 // Sorts by column and then by row, which is the order of an array file.

@@ -31,6 +31,7 @@ pub fn Number.zero() -> Number {
 }
 
 pub fn Number.one() -> Number { Number { coefficient: Integer.from_int(1), exponent: 0 } }
+pub spec fn Number.is_one(self) -> Bool { @coefficient.value() == 1 and @exponent == 0 }
 
 pub fn Number.is_zero(self) -> Bool {
   claim result == (@exact() == 0)

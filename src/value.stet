@@ -16,6 +16,8 @@ pub spec fn Value.exact(self) -> Exact {
   Exact { real: @real.exact(), imaginary: @imaginary.exact() }
 }
 
+pub spec fn Value.is_one(self) -> Bool { @real.is_one() and @imaginary.exact() == 0 }
+
 pub fn Value.of(take real: Number) -> Value {
   claim result.real == real and result.imaginary.exact() == 0
 
