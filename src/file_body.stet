@@ -1,5 +1,5 @@
 // What the lines after a banner mean. Only claims use this.
-import ./banner { Field, Format }
+import ./banner { Banner, Field, Format }
 import ./matrix { Position, Shape, is_in_column_order }
 import ./source { Words, data_in, file_lines }
 import ./symmetry { Symmetry, is_listed }
@@ -27,6 +27,24 @@ pub spec fn Body.has_sizes(self, format: Format, shape: Shape) -> Bool {
 // An array's size line has no count.
 pub spec fn Body.has_true_count(self) -> Bool {
   @sizes.size < 3 or parsed_int(@sizes[2]) == @lines.size
+}
+
+// The count is true, and every line has as many numbers as the banner calls for.
+pub spec fn Body.has_form_of(self, banner: Banner) -> Bool {
+  @sizes.size == (if banner.format is :array { 2 } else { 3 })
+    and @has_true_count()
+    and have_width_of(@lines, banner.format, banner.field)
+}
+
+pub spec fn have_width_of(lines: [Words], format: Format, field: Field) -> Bool {
+  index_words = if format is :array { 0 } else { 2 }
+  value_words = match field {
+    :pattern => 0
+    :integer | :real => 1
+    :complex => 2
+  }
+
+  every words in lines { words.size == index_words + value_words }
 }
 
 pub spec fn spells_entry(

@@ -24,6 +24,10 @@ pub fn Flaw.leaves_doubt(self) -> Bool {
   }
 }
 
+pub spec fn any_leaves_doubt(flaws: [Flaw]) -> Bool {
+  any found in flaws { found.leaves_doubt() }
+}
+
 pub Flaw is Shown {
   fn text(self) -> Text {
     mismatch = match self {

@@ -1,8 +1,8 @@
 // Reads what a file lists, and notes where its header says otherwise. Duplicates and mirror entries
 // are dealt with later.
 import ./banner { Banner, Field, Format }
-import ./flaw { Flaw }
-import ./file_body { Body, is_array_order, spells_entry, spells_value }
+import ./flaw { Flaw, any_leaves_doubt }
+import ./file_body { Body, have_width_of, is_array_order, spells_entry, spells_value }
 import ./matrix { Position, Shape, is_in_column_order }
 import ./number { Number, is_integer_text }
 import ./source { Invalid, Line, Source, Words }
@@ -45,6 +45,13 @@ pub fn Listing.parse(contents: [u8]) -> Listing {
   claim if succeeds {
     result.actual.symmetry
       == if result.shape.rows == result.shape.columns { result.declared.symmetry } else { :general }
+  }
+
+  // It notices every wrong format, count, field or shape, and doubts nothing else.
+  claim if succeeds {
+    any_leaves_doubt(result.flaws)
+      == (not body.has_form_of(result.declared)
+        or result.actual.symmetry != result.declared.symmetry)
   }
 
   var input = Source.new(contents)
@@ -108,11 +115,18 @@ fn Listing.read_coordinates(edit self, edit input: Source, declared_count: Int) 
   spec lines = (old input).data_left()
   claim if succeeds { @has_entries_of(lines) }
   claim @has_header_of(old self)
+  claim if succeeds {
+    any_leaves_doubt(@flaws)
+      == (any_leaves_doubt(old @flaws)
+        or lines.size != declared_count
+        or not have_width_of(lines, :coordinate, @declared.field))
+  }
 
   var values = ValueReader { format: :coordinate, field: @declared.field }
   while input.next_line() is some(line) {
     invariant @entries.size <= lines.size and input.data_left() == lines[@entries.size..]
-    invariant values.format is :coordinate and values.is_first == @entries.is_empty()
+    invariant values.format is :coordinate
+      and values.has_read(lines[..@entries.size], @declared.field)
     invariant every index, entry in @entries {
       @shape.contains(entry.position)
         and spells_entry(lines[index], :coordinate, values.field, entry.position, entry.value)
@@ -139,12 +153,16 @@ fn Listing.read_array(edit self, edit input: Source) {
   spec lines = (old input).data_left()
   claim if succeeds { @has_entries_of(lines) }
   claim @has_header_of(old self)
+  claim if succeeds {
+    any_leaves_doubt(@flaws)
+      == (any_leaves_doubt(old @flaws) or not have_width_of(lines, :array, @declared.field))
+  }
 
   var values = ValueReader { format: :array, field: @declared.field }
   var numbered = List<(Int, Value)>()
   while input.next_line() is some(line) {
     invariant numbered.size <= lines.size and input.data_left() == lines[numbered.size..]
-    invariant values.format is :array and values.is_first == numbered.is_empty()
+    invariant values.format is :array and values.has_read(lines[..numbered.size], @declared.field)
     invariant every index, item in numbered { spells_value(lines[index], values.field, item.1) }
 
     prove line.as_words() == lines[numbered.size]
@@ -244,6 +262,9 @@ fn array_positions(shape: Shape, layout: Symmetry) -> List<Position> {
 }
 
 fn Listing.note_field(edit self, values: ValueReader) {
+  claim any_leaves_doubt(@flaws)
+    == (any_leaves_doubt(old @flaws) or values.field != @declared.field)
+
   @actual.field = values.field
   if values.field != @declared.field { @flaws.push(:wrong_field(@declared.field, values.field)) }
   if values.first_non_integer is some(line) {
@@ -253,6 +274,8 @@ fn Listing.note_field(edit self, values: ValueReader) {
 }
 
 fn Listing.note_symmetry_flaws(edit self) {
+  claim any_leaves_doubt(@flaws) == any_leaves_doubt(old @flaws)
+
   kind = @actual.symmetry
   if kind is :hermitian and @actual.field is not :complex {
     @flaws.push(:hermitian_but_not_complex)
@@ -273,8 +296,15 @@ type ValueReader {
 }
   claim @first_non_integer is none or (@field is :integer and not @is_first)
 
+spec fn ValueReader.has_read(self, lines: [Words], declared: Field) -> Bool {
+  @is_first == (lines.size == 0)
+    and have_width_of(lines, @format, @field)
+    and (@field == declared or (not @is_first and @field.value_words != declared.value_words))
+}
+
 fn ValueReader.read(edit self, line: Line) -> Value {
-  claim @format == old @format and not @is_first and (old @is_first or @field == old @field)
+  claim @format == old @format and not @is_first
+  claim @field == old @field or (old @is_first and @field.value_words != (old @field).value_words)
   claim if succeeds {
     @format.index_words <= line.words.size
       and spells_value(line.as_words()[@format.index_words..], @field, result)

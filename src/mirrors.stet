@@ -1,7 +1,7 @@
 // Fills in the mirror entries that a symmetric, skew-symmetric or Hermitian file implies.
 import ./flaw { Flaw }
 import ./matrix { Position }
-import ./symmetry { Symmetry }
+import ./symmetry { Symmetry, pair_agrees }
 import ./value { Value }
 
 // What a position holds, in a file that lists these entries.
@@ -47,8 +47,33 @@ fn unpaired(listed: Map<Position, Value>, symmetry: Symmetry) -> List<Position> 
   listed.keys().filter(position => not listed.has(symmetry.mirror(position)))
 }
 
+// Both halves of some pair are listed, and they disagree.
+pub spec fn has_bad_pair(listed: Map<Position, Value>, symmetry: Symmetry) -> Bool {
+  any position, own in listed {
+    position.row != position.column
+      and listed.get(position.transposed()) is some(across)
+      and not pair_agrees(symmetry, own.exact(), across.exact())
+  }
+}
+
+// The listed entries rule the symmetry out, or could just as well be a general matrix's.
+pub spec fn casts_doubt_on(listed: Map<Position, Value>, symmetry: Symmetry) -> Bool {
+  has_bad_diagonal = any position, own in listed {
+    position.row == position.column and not pair_agrees(symmetry, own.exact(), own.exact())
+  }
+
+  is_mixture = (any position, _ in listed { position.row < position.column })
+    and (any position, _ in listed { position.row > position.column })
+    and (any position, _ in listed { not listed.has(position.transposed()) })
+  symmetry is not :general and (has_bad_pair(listed, symmetry) or has_bad_diagonal or is_mixture)
+}
+
 // Returns the strongest evidence that the listed entries give against the declared symmetry.
 pub fn find_flaw(listed: Map<Position, Value>, declared: Symmetry) -> Flaw? {
+  claim (result is not none) == casts_doubt_on(listed, declared)
+  claim (result is some(:pair_disagrees(_, _))) == has_bad_pair(listed, declared)
+  claim if result is some(found) { found.leaves_doubt() }
+
   if declared is :general { return none }
 
   conflicts = listed.filter_map((position, own) => {
