@@ -1,10 +1,12 @@
 // A whole file once it's been read: its matrix, and what was noticed on the way.
 import ./banner { Banner }
-import ./duplicates { Policy }
-import ./flaw { Flaw }
+import ./duplicates { Policy, is_refused }
+import ./file_body { Body }
+import ./flaw { Flaw, any_leaves_doubt }
 import ./listing { Listing }
 import ./matrix { Matrix, Position }
-import ./mirrors
+import ./mirrors { casts_doubt_on, expanded_at, has_bad_pair }
+import ./symmetry { has_symmetry }
 import ./value { Value }
 
 pub data Document {
@@ -18,6 +20,31 @@ pub data Document {
 
 // Where the header and the entries disagree, this goes by the entries and records a flaw.
 pub fn Document.parse(contents: [u8], policy: Policy) -> Document {
+  // A file is refused only if its lines can't be read, or if the policy refuses its duplicates.
+  claim succeeds
+    == (Listing.parse(contents) returns file
+      and not is_refused(file.entries, policy_for(file, policy)))
+
+  claim if succeeds
+      and Listing.parse(contents) returns file
+      and duplicates.merge(file.entries, policy_for(file, policy)) returns merged {
+    result.declared == file.declared
+      and is_matrix_of(result.matrix, file, merged)
+      and result.is_in_doubt()
+        == (any_leaves_doubt(file.flaws) or casts_doubt_on(merged, file.actual.symmetry))
+  }
+
+  // Unless I let one duplicate overrule another, every value that I listed is where I put it.
+  claim if succeeds and policy is :reject | :equal and Listing.parse(contents) returns file {
+    every entry in file.entries { result.matrix.entries.get(entry.position) == entry.value }
+  }
+
+  // A file is never trusted if it has lost a line, or lacks the symmetry that it declares.
+  claim if succeeds and not result.is_in_doubt() {
+    Body.of(contents).has_form_of(result.declared)
+      and has_symmetry(result.matrix, result.declared.symmetry)
+  }
+
   listed = Listing.parse(contents)
   actual = listed.actual
   is_pattern = actual.field is :pattern
@@ -39,7 +66,18 @@ pub fn Document.parse(contents: [u8], policy: Policy) -> Document {
 
   // An array stores every position, though a skew-symmetric one doesn't list its diagonal.
   if actual.format is :array and actual.symmetry is :skew {
+    spec expanded = entries
     for index in 1..=listed.shape.rows {
+      invariant every position: Position {
+        if not expanded.has(position)
+            and position.row == position.column
+            and 1 <= position.row < index {
+          entries.get(position) is some(filled) and filled.is_zero()
+        } else {
+          entries.get(position) == expanded.get(position)
+        }
+      }
+
       _ = entries.get_or_insert(Position { row: index, column: index }, Value.zero())
     }
   }
@@ -51,6 +89,28 @@ pub fn Document.parse(contents: [u8], policy: Policy) -> Document {
     listed_count,
     duplicate_count,
     flaws,
+  }
+}
+
+spec fn policy_for(file: Listing, chosen: Policy) -> Policy {
+  if chosen is :sum and file.actual.field is :pattern { :first } else { chosen }
+}
+
+// The matrix stores just the merged entries, their mirrors and a skew array's diagonal.
+spec fn is_matrix_of(a: Matrix, file: Listing, merged: Map<Position, Value>) -> Bool {
+  form = file.actual
+  implied = if has_bad_pair(merged, form.symmetry) { :general } else { form.symmetry }
+  a.shape == file.shape and a.is_pattern == (form.field is :pattern) and every position: Position {
+    if expanded_at(merged, implied, position) is some(expected) {
+      a.entries.get(position) == expected
+    } else if form.format is :array
+        and form.symmetry is :skew
+        and position.row == position.column
+        and a.shape.contains(position) {
+      a.entries.get(position) is some(filled) and filled.is_zero()
+    } else {
+      not a.entries.has(position)
+    }
   }
 }
 
