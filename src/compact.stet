@@ -1,6 +1,8 @@
 // Chooses the most compact form that holds exactly the entries that a matrix stores.
+part proofs/counting
+
 import ./banner { Banner, Field, Format }
-import ./matrix { Matrix, Position, in_column_order, is_in_column_order }
+import ./matrix { Matrix, Position, Shape, in_column_order, is_in_column_order }
 import ./mirrors { expanded_at }
 import ./symmetry { Symmetry, has_symmetry, is_listed }
 
@@ -17,6 +19,10 @@ pub fn choose_form(a: Matrix) -> Banner {
       not is_faithful(a, result.format, other)
     }
   }
+
+  // An array has no way to show a gap. It's chosen for any other matrix that has values.
+  claim (result.format is :array)
+    == (has_no_gaps(a) and not a.is_pattern and not a.entries.is_empty())
 
   // The field is the narrowest that can hold every value.
   claim can_hold(result.field, a)
@@ -51,8 +57,17 @@ spec fn can_hold(field: Field, a: Matrix) -> Bool {
   }
 }
 
+spec fn has_no_gaps(a: Matrix) -> Bool {
+  every position: Position {
+    if a.shape.contains(position) { a.entries.has(position) }
+  }
+}
+
 // An array would turn every gap into a stored zero, so it only suits a matrix without gaps.
 fn is_full(a: Matrix) -> Bool {
+  claim result == (has_no_gaps(a) and not a.is_pattern and not a.entries.is_empty())
+
+  proof count_shows_gaps(a)
   not a.is_pattern
     and not a.entries.is_empty()
     and a.shape.rows.checked_mul(a.shape.columns) == a.entries.size

@@ -46,12 +46,21 @@ pub fn Document.parse(contents: [u8], policy: Policy) -> Document {
   }
 
   listed = Listing.parse(contents)
-  actual = listed.actual
+  (actual, shape) = (listed.actual, listed.shape)
   is_pattern = actual.field is :pattern
 
   // A pattern has no values to add up.
   var entries =
     duplicates.merge(listed.entries, if is_pattern and policy is :sum { :first } else { policy })
+  prove every position, _ in entries { shape.contains(position) }
+  prove if is_pattern {
+    every entry in listed.entries { entry.value.is_one() }
+  }
+
+  prove if is_pattern {
+    every _, stored in entries { stored.is_one() }
+  }
+
   listed_count = listed.entries.size
   duplicate_count = listed_count - entries.size
 
@@ -64,10 +73,15 @@ pub fn Document.parse(contents: [u8], policy: Policy) -> Document {
     mirrors.expand(edit entries, actual.symmetry)
   }
 
+  prove every position, _ in entries { shape.contains(position) }
+  prove if is_pattern {
+    every _, stored in entries { stored.is_one() }
+  }
+
   // An array stores every position, though a skew-symmetric one doesn't list its diagonal.
   if actual.format is :array and actual.symmetry is :skew {
     spec expanded = entries
-    for index in 1..=listed.shape.rows {
+    for index in 1..=shape.rows {
       invariant every position: Position {
         if not expanded.has(position)
             and position.row == position.column
@@ -85,7 +99,7 @@ pub fn Document.parse(contents: [u8], policy: Policy) -> Document {
   Document {
     declared: listed.declared,
     comments: listed.comments,
-    matrix: Matrix { shape: listed.shape, is_pattern, entries },
+    matrix: Matrix.new(shape, is_pattern, entries),
     listed_count,
     duplicate_count,
     flaws,

@@ -21,6 +21,13 @@ pub fn merge(entries: [Entry], policy: Policy) -> Map<Position, Value> {
     }
   }
 
+  // Only `sum` can give a position a value that wasn't listed there.
+  claim if succeeds and policy is not :sum {
+    every position, kept in result {
+      any entry in entries { entry.position == position and entry.value == kept }
+    }
+  }
+
   // Under `sum`, each position holds the exact total of all that's listed there.
   claim if succeeds and policy is :sum {
     every position, total in result { total.exact() == total_at(entries, position) }

@@ -39,7 +39,9 @@ spec fn spell_entries(lines: [Words], format: Format, field: Field, entries: [En
 pub fn Listing.parse(contents: [u8]) -> Listing {
   spec body = Body.of(contents)
   claim if succeeds { body.has_sizes(result.actual.format, result.shape) }
+  claim if succeeds { result.shape.rows >= 0 and result.shape.columns >= 0 }
   claim if succeeds { result.has_entries_of(body.lines) }
+  claim if succeeds and result.actual.field is :pattern { result.actual.symmetry is not :skew }
 
   // The header's symmetry is only set aside here if the matrix isn't square.
   claim if succeeds {

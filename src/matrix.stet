@@ -24,7 +24,26 @@ pub spec fn Shape.contains(self, position: Position) -> Bool {
 
 // `entries` has every stored entry, including stored zeros and the mirrors that a file implied.
 // A pattern has positions but no values, and holds a 1 at each.
-pub data Matrix { shape: Shape, is_pattern: Bool, entries: Map<Position, Value> }
+pub type Matrix {
+  pub readonly shape: Shape,
+  pub readonly is_pattern: Bool,
+  pub readonly entries: Map<Position, Value>,
+}
+  claim @shape.rows >= 0 and @shape.columns >= 0
+  claim every position, _ in @entries { @shape.contains(position) }
+  claim if @is_pattern {
+    every _, stored in @entries { stored.is_one() }
+  }
+
+pub fn Matrix.new(shape: Shape, is_pattern: Bool, take entries: Map<Position, Value>) -> Matrix {
+  proved require shape.rows >= 0 and shape.columns >= 0
+  proved require every position, _ in entries { shape.contains(position) }
+  proved require if is_pattern {
+    every _, stored in entries { stored.is_one() }
+  }
+
+  Matrix { shape, is_pattern, entries }
+}
 
 pub fn Matrix.value_at(self, position: Position) -> Value {
   // A gap counts as zero.

@@ -14,8 +14,8 @@ test "each differing position is listed once, in column order" {
 
 test "the shape matters, and a pattern isn't a matrix of ones" {
   ones = matrix_of([(1, 1, "1")])
-  expect compare(ones, Matrix { ..ones, shape: Shape { rows: 3, columns: 4 } }) == :different_shapes
-  expect compare(ones, Matrix { ..ones, is_pattern: true }) == :only_one_is_pattern
+  expect compare(ones, matrix_of([(1, 1, "1")], columns: 4)) == :different_shapes
+  expect compare(ones, matrix_of([(1, 1, "1")], is_pattern: true)) == :only_one_is_pattern
 }
 
 test "dropping zeros keeps tiny and imaginary values" {

@@ -11,10 +11,10 @@ pub fn value_of(text: Str) -> Value {
   Value { real: Number.parse(real), imaginary: Number.parse(imaginary else "0") }
 }
 
-// Returns a 3 x 3 matrix that stores these rows, columns and values.
-pub fn matrix_of(stored: [(Int, Int, Str)]) -> Matrix {
+// Returns a matrix of three rows that stores these rows, columns and values.
+pub fn matrix_of(stored: [(Int, Int, Str)], columns: Int = 3, is_pattern: Bool = false) -> Matrix {
   entries = Map.of(stored, ((row, column, text)) => (at(row, column), value_of(text)))
-  Matrix { shape: Shape { rows: 3, columns: 3 }, is_pattern: false, entries }
+  Matrix.new(Shape { rows: 3, columns }, is_pattern, entries)
 }
 
 // Returns a file's text, given the end of its banner and its other lines with "; " between them.

@@ -27,7 +27,7 @@ test "the diagonal is its own mirror" {
 test "a matrix of zeros has every symmetry, if it's square" {
   zeros = matrix_of([(1, 2, "0")])
   expect symmetries(zeros) == Symmetry.all
-  expect symmetries(Matrix { ..zeros, shape: Shape { rows: 2, columns: 3 } }) == [:general]
+  expect symmetries(Matrix.new(Shape { rows: 2, columns: 3 }, false, zeros.entries)) == [:general]
 }
 
 test "the first breach is the first in column order" {
