@@ -5,6 +5,7 @@ import ./banner { Banner, Field, Format }
 import ./matrix { Matrix, Position, Shape, in_column_order, is_in_column_order }
 import ./mirrors { expanded_at }
 import ./symmetry { Symmetry, has_symmetry, is_listed }
+import ./value { Value }
 
 pub fn choose_form(a: Matrix) -> Banner {
   // Symmetric storage is chosen only when every mirrored pair agrees.
@@ -48,12 +49,16 @@ spec fn is_faithful(a: Matrix, format: Format, symmetry: Symmetry) -> Bool {
 }
 
 spec fn can_hold(field: Field, a: Matrix) -> Bool {
-  (field is :pattern) == a.is_pattern and every _, stored in a.entries {
-    match field {
-      :pattern | :complex => true
-      :real => stored.imaginary.exact() == 0
-      :integer => stored.imaginary.exact() == 0 and stored.real.is_int()
-    }
+  (field is :pattern) == a.is_pattern
+    and every _, stored in a.entries { can_hold_value(field, stored) }
+}
+
+pub spec fn can_hold_value(field: Field, stored: Value) -> Bool {
+  match field {
+    :pattern => stored.is_one()
+    :integer => stored.imaginary.exact() == 0 and stored.real.is_int()
+    :real => stored.imaginary.exact() == 0
+    :complex => true
   }
 }
 

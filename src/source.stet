@@ -25,7 +25,7 @@ pub spec fn file_lines(contents: [u8]) -> List<List<u8>> {
   lines_of(if contents.starts_with([0xef, 0xbb, 0xbf]) { contents[3..] } else { contents })
 }
 
-spec fn lines_of(text: [u8]) -> List<List<u8>> {
+pub spec fn lines_of(text: [u8]) -> List<List<u8>> {
   opaque
   text.parts('\n').map(line => line.trim()).filter(line => line.size > 0)
 }
