@@ -1,5 +1,5 @@
 // A file's first line, as in "%%MatrixMarket matrix coordinate real general".
-import ./source { Invalid, Line, Source, quoted }
+import ./source { Invalid, Line, Source, is_comment, quoted }
 import ./symmetry { Symmetry }
 
 pub table Format | index_words: Size {
@@ -21,7 +21,11 @@ pub Banner is Shown {
   fn text(self) -> Text { "{@format.name} {@field.name} {@symmetry.word}" }
 }
 
-pub fn Banner.line(self) -> Text { "%%MatrixMarket matrix {self}" }
+pub fn Banner.line(self) -> Text {
+  claim is_comment(result)
+
+  "%%MatrixMarket matrix {self}"
+}
 
 pub fn Banner.read(edit input: Source) -> Banner {
   // It takes exactly one line. What it makes of that line is only tested.

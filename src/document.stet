@@ -6,6 +6,7 @@ import ./flaw { Flaw, any_leaves_doubt }
 import ./listing { Listing }
 import ./matrix { Matrix, Position }
 import ./mirrors { casts_doubt_on, expanded_at, has_bad_pair }
+import ./source { are_comments }
 import ./symmetry { has_symmetry }
 import ./value { Value }
 
@@ -44,6 +45,8 @@ pub fn Document.parse(contents: [u8], policy: Policy) -> Document {
     Body.of(contents).has_form_of(result.declared)
       and has_symmetry(result.matrix, result.declared.symmetry)
   }
+
+  claim if succeeds { are_comments(result.comments) }
 
   listed = Listing.parse(contents)
   (actual, shape) = (listed.actual, listed.shape)

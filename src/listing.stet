@@ -5,7 +5,7 @@ import ./flaw { Flaw, any_leaves_doubt }
 import ./file_body { Body, have_width_of, is_array_order, spells_entry, spells_value }
 import ./matrix { Position, Shape, is_in_column_order }
 import ./number { Number, is_integer_text }
-import ./source { Invalid, Line, Source, Words }
+import ./source { Invalid, Line, Source, Words, are_comments }
 import ./symmetry { Symmetry, is_listed }
 import ./value { Value }
 
@@ -40,7 +40,10 @@ pub fn Listing.parse(contents: [u8]) -> Listing {
   spec body = Body.of(contents)
   claim if succeeds { body.has_sizes(result.actual.format, result.shape) }
   claim if succeeds { result.shape.rows >= 0 and result.shape.columns >= 0 }
-  claim if succeeds { result.has_entries_of(body.lines) }
+  claim if succeeds {
+    result.has_entries_of(body.lines) and are_comments(result.comments)
+  }
+
   claim if succeeds and result.actual.field is :pattern { result.actual.symmetry is not :skew }
 
   // The header's symmetry is only set aside here if the matrix isn't square.

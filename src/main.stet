@@ -99,7 +99,10 @@ fn rewrite(file: cli.FileOrDash, policy: Policy, options: Rewrite) -> u8 {
 
   var loaded = load(file, policy, options.repair)
   if options.drop_zeros { loaded.matrix.drop_zeros() }
-  io.save_or_print(options.out?.path(), add => writer.write(loaded.matrix, loaded.comments, add))
+  io.save_or_print(options.out?.path(), add => {
+    _ = writer.write(loaded.matrix, loaded.comments, add)
+  })
+
   exit_ok
 }
 

@@ -127,7 +127,7 @@ fn expected_output(grid: [Cell], side: Side) -> Text {
 
 fn written(file: Document) -> List<u8> {
   var output = List<u8>()
-  writer.write(file.matrix, file.comments, piece => output.extend(piece))
+  _ = writer.write(file.matrix, file.comments, piece => output.extend(piece))
   output
 }
 

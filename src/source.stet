@@ -13,6 +13,7 @@ pub type Source {
   pub readonly line_number: Int = 0,
   pub readonly comments: List<List<u8>> = [],  // These are bytes, since old files aren't UTF-8.
 }
+  claim are_comments(@comments)
 
 pub data Line { number: Int, words: List<Str> }
 
@@ -36,6 +37,13 @@ pub spec fn data_in(lines: [List<u8>]) -> List<Words> {
   lines.filter(line => not line.starts_with("%")).map(line => line.word_list())
 }
 
+// These can be written back without adding a line of data.
+pub spec fn are_comments(lines: [List<u8>]) -> Bool {
+  every line in lines { is_comment(line) }
+}
+
+pub spec fn is_comment(line: [u8]) -> Bool { line.starts_with("%") and not line.has('\n') }
+
 pub spec fn Source.lines_left(self) -> List<List<u8>> { lines_of(@rest) }
 pub spec fn Source.data_left(self) -> List<Words> { data_in(@lines_left()) }
 pub spec fn Line.as_words(self) -> Words { @words.map(word => word.bytes) }
@@ -49,7 +57,7 @@ pub fn Source.new(contents: [u8]) -> Source {
 // Returns the next line that isn't blank, without the spaces around it.
 pub fn Source.next_raw(edit self) -> [u8]? {
   claim if result is some(line) {
-    (old self).lines_left() == [line] + @lines_left()
+    (old self).lines_left() == [line] + @lines_left() and not line.has('\n')
   } else {
     (old self).lines_left().size == 0
   }
@@ -67,7 +75,7 @@ pub fn Source.next_raw(edit self) -> [u8]? {
   none
 }
 
-proof fn first_line_and_rest(text: [u8]) {
+pub proof fn first_line_and_rest(text: [u8]) {
   spec first = text.cut('\n').0.trim()
   spec rest = lines_of(text.cut('\n').1 else [])
   claim lines_of(text) == if first.size > 0 { [first] + rest } else { rest }

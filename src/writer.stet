@@ -6,18 +6,75 @@ import ./compact { can_hold_value }
 import ./file_body { Body, is_array_order, spells_entry, spells_value }
 import ./matrix { Matrix, Position, Shape }
 import ./number { Number }
-import ./source { Words, data_in, lines_of }
+import ./source { Words, are_comments, data_in, is_comment, lines_of }
 import ./spelling { Spelling }
 import ./value { Value }
 
-pub fn write<E>(a: Matrix, comments: [List<u8>], add: fn([u8]) fails E) {
+// The result is a record of all that was passed to `add`, which only claims can read.
+pub fn write<E>(a: Matrix, comments: [List<u8>], add: fn([u8]) fails E) -> ProofOnly<List<u8>> {
+  proved require are_comments(comments)
+  claim if succeeds
+      and compact.choose_form(a) returns chosen
+      and compact.listed_positions(a, chosen.symmetry) returns listed {
+    result.starts_with(chosen.line() + "\n") and lists_entries(Body.of(result), chosen, a, listed)
+  }
+
   form = compact.choose_form(a)
   positions = compact.listed_positions(a, form.symmetry)
 
-  add("{form.line()}\n")
-  for comment in comments { add(concat([comment, "\n"])) }
-  add(size_line(form.format, a.shape, positions.size))
-  for position in positions { add(entry_line(form, position, a.entries[position])) }
+  var sent: ProofOnly<List<u8>> = proof_only([])
+  send("{form.line()}\n", add, edit sent)
+  proof after_comment([], form.line())
+  for comment in comments {
+    invariant sent.starts_with(form.line() + "\n")
+      and sent.ends_with("\n")
+      and data_of(sent).size == 0
+
+    proof after_comment(sent, comment)
+    send(concat([comment, "\n"]), add, edit sent)
+  }
+
+  sizes = size_line(form.format, a.shape, positions.size)
+  proof after_data(sent, sizes)
+  send(sizes, add, edit sent)
+  for done, position in positions {
+    invariant sent.starts_with(form.line() + "\n") and sent.ends_with("\n")
+    invariant data_of(sent).size == done + 1 and data_of(sent)[0] == words_on(sizes)
+    invariant every index in 0..done {
+      spells_entry(
+        data_of(sent)[index + 1],
+        form.format,
+        form.field,
+        positions[index],
+        a.entries[positions[index]],
+      )
+    }
+
+    line = entry_line(form, position, a.entries[position])
+    proof after_data(sent, line)
+    send(line, add, edit sent)
+  }
+
+  proof body_is_data(sent)
+  sent
+}
+
+// All output has to go through here, since the claims only see what's recorded.
+fn send<E>(piece: [u8], add: fn([u8]) fails E, edit sent: ProofOnly<List<u8>>) {
+  add(piece)
+  sent = proof_only(sent + piece)
+}
+
+// The size line is true, and there's a line for each of these positions, and no other.
+spec fn lists_entries(body: Body, form: Banner, a: Matrix, positions: [Position]) -> Bool {
+  body.has_sizes(form.format, a.shape)
+    and body.has_true_count()
+    and (form.format is :coordinate or is_array_order(positions, a.shape, form.symmetry))
+    and body.lines.size == positions.size
+    and every index, position in positions {
+      a.entries.get(position) is some(stored)
+        and spells_entry(body.lines[index], form.format, form.field, position, stored)
+    }
 }
 
 fn size_line(format: Format, shape: Shape, count: Int) -> Text {

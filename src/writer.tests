@@ -5,7 +5,7 @@ import ./samples { file_of }
 fn rewritten(lines: Str) -> Text {
   file = Document.parse(file_of(lines), :reject)
   var output = List<u8>()
-  write(file.matrix, file.comments, piece => output.extend(piece))
+  _ = write(file.matrix, file.comments, piece => output.extend(piece))
   output.utf8_lossy().trim_prefix("%%MatrixMarket matrix ").trim_suffix("\n").replace("\n", "; ")
 }
 

@@ -80,3 +80,72 @@ proof fn pair_before(first: Int, second: Int, rest: [u8]) {
     prove pair + " " + rest == words[0] + " " + (words[1] + " " + rest)
   }
 }
+
+spec fn data_of(text: [u8]) -> List<Words> {
+  opaque
+  data_in(lines_of(text))
+}
+
+proof fn parts_join(first: [u8], second: [u8]) {
+  decreases first.size
+  claim (first + "\n" + second).parts('\n') == first.parts('\n') + second.parts('\n')
+
+  end = first.find_or_end('\n')
+  prove (first + "\n" + second).find_or_end('\n') == end
+  if end < first.size { parts_join(first[end + 1..], second) }
+}
+
+proof fn lines_join(first: [u8], second: [u8]) {
+  claim lines_of(first + "\n" + second) == lines_of(first) + lines_of(second)
+
+  parts_join(first, second)
+}
+
+proof fn after_line(text: [u8], line: [u8]) {
+  require text.size == 0 or text.ends_with("\n"), line.size > 0, line[0] > ' ', not line.has('\n')
+  claim lines_of(text + line + "\n") == lines_of(text) + [line.trim()]
+
+  prove line.parts('\n') == [line] and line.trim().size > 0
+
+  prove lines_of([]).size == 0 and lines_of(line) == [line.trim()]
+
+  lines_join(line, [])
+  prove lines_of(line + "\n") == [line.trim()]
+  if text.size > 0 {
+    start = text[..text.size - 1]
+    prove text == start + "\n" + [] and text + line + "\n" == start + "\n" + (line + "\n")
+    lines_join(start, [])
+    prove lines_of(text) == lines_of(start)
+    lines_join(start, line + "\n")
+  }
+}
+
+proof fn after_comment(text: [u8], comment: [u8]) {
+  require text.size == 0 or text.ends_with("\n"), is_comment(comment)
+  claim data_of(text + comment + "\n") == data_of(text)
+  claim data_of([]).size == 0
+
+  after_line(text, comment)
+  prove comment.trim().starts_with("%")
+}
+
+proof fn after_data(text: [u8], line: [u8]) {
+  require text.ends_with("\n"), is_data_line(line)
+  claim data_of(text + line) == data_of(text) + [words_on(line)]
+
+  content = line[..line.size - 1]
+  after_line(text, content)
+  prove content.trim() == content and text + line == text + content + "\n"
+}
+
+// A banner looks like a comment, so it adds nothing to the data.
+proof fn body_is_data(text: [u8]) {
+  require text.starts_with("%"), data_of(text).size > 0
+  claim Body.of(text) == Body { sizes: data_of(text)[0], lines: data_of(text)[1..] }
+
+  lines = lines_of(text)
+  source.first_line_and_rest(text)
+  prove lines.size > 0 and lines[0].starts_with("%")
+  prove lines == [lines[0]] + lines[1..]
+  prove data_in(lines) == data_in(lines[1..])
+}
