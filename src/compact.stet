@@ -3,7 +3,7 @@ part proofs/counting
 
 import ./banner { Banner, Field, Format }
 import ./matrix { Matrix, Position, Shape, in_column_order, is_in_column_order }
-import ./mirrors { expanded_at }
+import ./mirrors { own_or_implied }
 import ./symmetry { Symmetry, has_symmetry, is_listed }
 import ./value { Value }
 
@@ -18,6 +18,13 @@ pub fn choose_form(a: Matrix) -> Banner {
   claim every other: Symmetry {
     if result.symmetry is :general and other is not :general and has_symmetry(a, other) {
       not is_faithful(a, result.format, other)
+    }
+  }
+
+  // Of the faithful symmetries, it picks the one that NOTES.md prefers.
+  claim every other: Symmetry {
+    if has_symmetry(a, other) and is_faithful(a, result.format, other) {
+      rank(result.format, result.symmetry) <= rank(result.format, other)
     }
   }
 
@@ -38,13 +45,32 @@ pub fn choose_form(a: Matrix) -> Banner {
 // Expanding the listed part gives back what the matrix stores. A skew array implies zeros on its
 // diagonal.
 spec fn is_faithful(a: Matrix, format: Format, symmetry: Symmetry) -> Bool {
-  listed = a.entries.filter((position, _) => is_listed(symmetry, position))
   every position: Position {
     if format is :array and symmetry is :skew and position.row == position.column {
       a.value_at(position).is_zero()
     } else {
-      expanded_at(listed, symmetry, position) == a.entries.get(position)
+      own = listed_at(a, symmetry, position)
+      across = listed_at(a, symmetry, position.transposed())
+      own_or_implied(symmetry, own, across) == a.entries.get(position)
     }
+  }
+}
+
+spec fn listed_at(a: Matrix, symmetry: Symmetry, position: Position) -> Value? {
+  if is_listed(symmetry, position) and a.entries.get(position) is some(stored) {
+    stored
+  } else {
+    none
+  }
+}
+
+spec fn rank(format: Format, symmetry: Symmetry) -> Int {
+  match symmetry {
+    :skew if format is :array => 0
+    :symmetric => 1
+    :skew => 2
+    :hermitian => 3
+    :general => 4
   }
 }
 
@@ -118,4 +144,30 @@ pub fn listed_positions(a: Matrix, symmetry: Symmetry) -> List<Position> {
   claim is_in_column_order(result)
 
   in_column_order(a.entries.keys().filter(position => symmetry.lists(position)))
+}
+
+// What's written doesn't depend on the order in which entries were stored, which `==` ignores.
+pub proof fn order_is_ignored(a: Matrix, b: Matrix, symmetry: Symmetry) {
+  require a == b
+  claim choose_form(a) == choose_form(b)
+  claim listed_positions(a, symmetry) == listed_positions(b, symmetry)
+
+  prove every position: Position { a.entries.get(position) == b.entries.get(position) }
+  prove every position: Position { a.value_at(position) == b.value_at(position) }
+  prove has_no_gaps(a) == has_no_gaps(b)
+  prove every field: Field { can_hold(field, a) == can_hold(field, b) }
+  prove every kind: Symmetry { has_symmetry(a, kind) == has_symmetry(b, kind) }
+
+  if choose_form(a) returns for_a and choose_form(b) returns for_b {
+    prove a.entries.size == b.entries.size and for_a.format == for_b.format
+    prove can_hold(for_a.field, b) and can_hold(for_b.field, a) and for_a.field == for_b.field
+    prove has_symmetry(a, for_b.symmetry) and is_faithful(a, for_a.format, for_b.symmetry)
+    prove has_symmetry(b, for_a.symmetry) and is_faithful(b, for_b.format, for_a.symmetry)
+    prove rank(for_a.format, for_a.symmetry) <= rank(for_a.format, for_b.symmetry)
+    prove rank(for_b.format, for_b.symmetry) <= rank(for_b.format, for_a.symmetry)
+  }
+
+  if listed_positions(a, symmetry) returns from_a and listed_positions(b, symmetry) returns from_b {
+    same_members_sorted(from_a, from_b, (p, q) => (p.column, p.row) < (q.column, q.row))
+  }
 }

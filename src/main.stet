@@ -4,7 +4,7 @@ import io
 import system
 import ./document { Document }
 import ./duplicates { Policy }
-import ./matrix { Matrix }
+import ./matrix { Matrix, is_same_matrix }
 import ./report
 import ./source { Invalid }
 import ./writer
@@ -52,6 +52,13 @@ fn read_contents(file: cli.FileOrDash) -> List<u8> { io.reader_or_stdin(file.pat
 
 fn load(file: cli.FileOrDash, policy: Policy, may_repair: Bool) -> Document {
   claim if succeeds { may_repair or not result.is_in_doubt() }
+  claim before Document.parse(contents, used) {
+    used == policy and last read_contents(file) returned found and found == contents
+  }
+
+  claim if succeeds {
+    last Document.parse returned parsed and identical(parsed, result)
+  }
 
   loaded = Document.parse(read_contents(file), policy) catch Invalid(mistake) {
     fail Trouble { message: "{file.text()}: {mistake}" }
@@ -93,6 +100,17 @@ fn check_file(file: cli.FileOrDash, policy: Policy) -> u8 {
 fn rewrite(file: cli.FileOrDash, policy: Policy, options: Rewrite) -> u8 {
   claim if not options.drop_zeros { Matrix.drop_zeros never called }
 
+  // It writes the matrix that it loaded, which loses its stored zeros just when I ask for that.
+  claim before writer.write(written, _, _) {
+    last load(file, policy, options.repair) returned original
+      and is_same_matrix(written, original.matrix)
+      and if options.drop_zeros {
+        every _, stored in written.entries { not stored.is_zero() }
+      } else {
+        identical(written, original.matrix)
+      }
+  }
+
   if options.out is some(out) and file.path() is some(path) and io.is_same_file(path, out.path()) {
     fail Trouble { message: "--out names the input, which would be lost" }
   }
@@ -107,6 +125,19 @@ fn rewrite(file: cli.FileOrDash, policy: Policy, options: Rewrite) -> u8 {
 }
 
 fn compare(first: cli.FileOrDash, second: cli.FileOrDash, policy: Policy, options: Compare) -> u8 {
+  // It exits with 0 just when the two files hold the same matrix.
+  claim if succeeds {
+    any load(one, _, _) returned a {
+      any load(other, _, _) returned b {
+        one == first
+          and other == second
+          and result == if is_same_matrix(a.matrix, b.matrix) { 0 } else { 1 }
+      }
+    }
+  }
+
+  claim before load(_, _, may_repair) { may_repair == options.repair }
+
   if first.path() is none and second.path() is none {
     fail Trouble { message: "only one of the files can be standard input" }
   }
@@ -119,6 +150,9 @@ fn compare(first: cli.FileOrDash, second: cli.FileOrDash, policy: Policy, option
 }
 
 fn run(options: Options) -> u8 {
+  // Every command settles duplicates by the policy that I chose.
+  claim before Document.parse(_, used) { used == options.duplicates }
+
   policy = options.duplicates
   match options.command {
     :check(files) => check(files, policy)

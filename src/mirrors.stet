@@ -10,9 +10,12 @@ pub spec fn expanded_at(
   symmetry: Symmetry,
   position: Position,
 ) -> Value? {
-  if listed.get(position) is some(own) { return own }
-  if listed.get(symmetry.mirror(position)) is some(across) { return symmetry.mirror_value(across) }
-  none
+  own_or_implied(symmetry, listed.get(position), listed.get(position.transposed()))
+}
+
+// The same, given just what's listed at the position and across the diagonal from it.
+pub spec fn own_or_implied(symmetry: Symmetry, own: Value?, across: Value?) -> Value? {
+  if own is not none or symmetry is :general { own } else { symmetry.mirror_value(try across) }
 }
 
 pub fn expand(edit entries: Map<Position, Value>, symmetry: Symmetry) {
