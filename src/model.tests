@@ -1,5 +1,6 @@
 // Tries the whole path from text to text on generated files, against a slow and obvious model. The
 // model keeps a grid of small complex numbers, counted in halves, and calls none of the program.
+import ./banner { Banner, Field, Format }
 import ./document { Document }
 import ./duplicates { Policy }
 import ./matrix
@@ -16,14 +17,21 @@ type Cell = (Int, Int)?
 data Item { row: u8, column: u8, real: Halves, imaginary: Halves, spelling: Spelling }
 
 data Sample {
-  side: Side,
-  is_complex: Bool,
+  height: Side,
+  other_width: Side?,  // This only applies to a general matrix, as the others have to be square.
+  format: Format,
+  field: Field,
   symmetry: Symmetry,
   is_declared: Bool,  // If not, the header says general, and the file lists both halves.
   items: List<Item>,
-}
+} where field is not :pattern or (format is :coordinate and symmetry is not :skew)
 
 data Row { row: Int, column: Int, value: (Int, Int), spelling: Spelling = :plain }
+
+data File { header: Banner, height: Side, width: Side, rows: List<Row> }
+
+// The cells are in column order.
+data Grid { height: Side, width: Side, is_pattern: Bool, cells: List<Cell> }
 
 fn across(symmetry: Symmetry, value: (Int, Int)) -> (Int, Int) {
   match symmetry {
@@ -33,21 +41,52 @@ fn across(symmetry: Symmetry, value: (Int, Int)) -> (Int, Int) {
   }
 }
 
+fn Sample.width(self) -> Side {
+  if @symmetry is :general { @other_width else @height } else { @height }
+}
+
+// An array has to list each position of its triangle once, so it uses the items in turn.
+fn Sample.array_items(self) -> List<Item> {
+  zero = Item { row: 0, column: 0, real: 0, imaginary: 0, spelling: :plain }
+  var placed = List<Item>()
+  for column in 0..@width() {
+    for row in 0..@height {
+      if row < column and @symmetry is not :general { continue }
+      item = if @items.is_empty() { zero } else { @items[placed.size % @items.size] }
+      placed.push(Item { ..item, row: u8(row), column: u8(column) })
+    }
+  }
+
+  placed
+}
+
 // Turns the items into entries that a file with the sample's symmetry could list.
 fn Sample.rows(self, with_mirrors: Bool) -> List<Row> {
+  items = if @format is :array { @array_items() } else { @items }
   var rows = List<Row>()
-  for item in @items {
-    (i, j) = (Int(item.row) % @side, Int(item.column) % @side)
-    if i == j and @symmetry is :skew { continue }
-    is_real = not @is_complex or (i == j and @symmetry is :hermitian)
-    value: (Int, Int) = (item.real, if is_real { 0 } else { item.imaginary })
+  for item in items {
+    (i, j) = (Int(item.row) % @height, Int(item.column) % @width())
+    if i == j and @symmetry is :skew {
+      if with_mirrors and @format is :array { rows.push(Row { row: i, column: j, value: (0, 0) }) }
+      continue
+    }
+
+    value: (Int, Int) = match @field {
+      :pattern => (2, 0)
+      :integer => (2 * item.real, 0)
+      :real => (item.real, 0)
+      :complex => (item.real, if i == j and @symmetry is :hermitian { 0 } else { item.imaginary })
+    }
+
     (row, column) = if @symmetry is :general { (i, j) } else { (max(i, j), min(i, j)) }
-    rows.push(Row { row, column, value, spelling: item.spelling })
+    spelling = if @field is :integer { Spelling.plain } else { item.spelling }
+    rows.push(Row { row, column, value, spelling })
     if with_mirrors and i != j and @symmetry is not :general {
       rows.push(Row { row: column, column: row, value: across(@symmetry, value) })
     }
   }
 
+  if @format is :array { rows.sort_by(r => (r.column, r.row)) }
   rows
 }
 
@@ -59,59 +98,85 @@ fn spelled(halves: Int, spelling: Spelling) -> Text {
   }
 }
 
-fn file_text(format: Str, field: Str, symmetry: Symmetry, side: Int, rows: [Row]) -> Text {
-  var text = "{format} {field} {symmetry.word}; {side} {side}"
-  if format == "coordinate" { text.add(" {rows.size}") }
-  for row in rows {
-    text.add(if format == "coordinate" { "; {row.row + 1} {row.column + 1} " } else { "; " })
-    text.add(spelled(row.value.0, row.spelling))
-    if field == "complex" { text.add(" {spelled(row.value.1, row.spelling)}") }
+fn banner_text(header: Banner) -> Text {
+  symmetry = if header.symmetry is :skew { "skew-symmetric" } else { header.symmetry.name }
+  "{header.format.name} {header.field.name} {symmetry}"
+}
+
+fn File.text(self) -> Text {
+  is_coordinate = @header.format is :coordinate
+  var text = "{banner_text(@header)}; {@height} {@width}"
+  if is_coordinate { text.add(" {@rows.size}") }
+  for row in @rows {
+    var words = List<Text>()
+    if is_coordinate { words.push("{row.row + 1} {row.column + 1}") }
+    if @header.field is not :pattern { words.push(spelled(row.value.0, row.spelling)) }
+    if @header.field is :complex { words.push(spelled(row.value.1, row.spelling)) }
+    text.add("; {words.join(" ")}")
   }
 
   file_of(text)
 }
 
-fn Sample.file(self) -> Text {
-  field = if @is_complex { "complex" } else { "real" }
-  declared = if @is_declared { @symmetry } else { Symmetry.general }
-  file_text("coordinate", field, declared, @side, @rows(not @is_declared))
+fn Sample.file(self) -> File {
+  symmetry = if @is_declared { @symmetry } else { Symmetry.general }
+  header = Banner { format: @format, field: @field, symmetry }
+  File { header, height: @height, width: @width(), rows: @rows(not @is_declared) }
 }
 
-// Returns the grid in column order, or none if the policy refuses the file.
-fn Sample.grid(self, policy: Policy, drops_zeros: Bool) -> List<Cell>? {
-  var grid = List<Cell>.filled(@side * @side, none)
-  for row in @rows(true) {
-    edit cell = grid[row.column * @side + row.row]
+// Returns just what's listed, or none if the policy refuses the file.
+fn File.grid(self, policy: Policy) -> Grid? {
+  is_pattern = @header.field is :pattern
+  var cells = List<Cell>.filled(@height * @width, none)
+  for row in @rows {
+    edit cell = cells[row.column * @height + row.row]
     earlier = cell else {
       cell = row.value
       continue
     }
 
     if policy is :reject or (policy is :equal and earlier != row.value) { return none }
-    if policy is :sum { cell = (earlier.0 + row.value.0, earlier.1 + row.value.1) }
+    if policy is :sum and not is_pattern {
+      cell = (earlier.0 + row.value.0, earlier.1 + row.value.1)
+    }
+
     if policy is :last { cell = row.value }
   }
 
-  for edit cell in grid {
+  Grid { height: @height, width: @width, is_pattern, cells }
+}
+
+fn Sample.grid(self, policy: Policy, drops_zeros: Bool) -> Grid? {
+  var grid = try Sample { ..self, is_declared: false }.file().grid(policy)
+  for edit cell in grid.cells {
     if drops_zeros and cell == (0, 0) { cell = none }
   }
 
   grid
 }
 
-fn expected_output(grid: [Cell], side: Side) -> Text {
+fn Grid.rows(self) -> List<Row> {
   var rows = List<Row>()
-  for index, cell in grid {
+  for index, cell in @cells {
     if cell is some(value) {
-      rows.push(Row { row: index % side, column: index / side, value })
+      rows.push(Row { row: index % @height, column: index / @height, value })
     }
   }
 
+  rows
+}
+
+fn Grid.mirror_of(self, entry: Row) -> Cell { @cells[entry.row * @height + entry.column] }
+
+fn expected_output(grid: Grid) -> Text {
+  rows = grid.rows()
+
   // Tries every symmetry, and keeps the first that lists the fewest entries.
-  is_array = rows.size == grid.size
+  is_array = rows.size == grid.cells.size and not grid.is_pattern
   var best = Symmetry.general, best_rows = rows
   for symmetry in [Symmetry.symmetric, Symmetry.skew, Symmetry.hermitian] {
-    if rows.any(r => grid[r.row * side + r.column] != across(symmetry, r.value)) { continue }
+    if grid.height != grid.width { break }
+    if rows.any(r => grid.mirror_of(r) != across(symmetry, r.value)) { continue }
     if symmetry is :skew and not is_array and rows.any(r => r.row == r.column) { continue }
     listed = rows.filter(r => r.row > r.column or (r.row == r.column and symmetry is not :skew))
     if best is :general or listed.size < best_rows.size {
@@ -120,9 +185,15 @@ fn expected_output(grid: [Cell], side: Side) -> Text {
     }
   }
 
-  real_field = if rows.all(r => r.value.0 % 2 == 0) { "integer" } else { "real" }
-  field = if rows.all(r => r.value.1 == 0) { real_field } else { "complex" }
-  file_text(if is_array { "array" } else { "coordinate" }, field, best, side, best_rows)
+  real_field: Field = if rows.all(r => r.value.0 % 2 == 0) { :integer } else { :real }
+  value_field: Field = if rows.all(r => r.value.1 == 0) { real_field } else { :complex }
+  header = Banner {
+    format: if is_array { :array } else { :coordinate },
+    field: if grid.is_pattern { :pattern } else { value_field },
+    symmetry: best,
+  }
+
+  File { header, height: grid.height, width: grid.width, rows: best_rows }.text()
 }
 
 fn written(file: Document) -> List<u8> {
@@ -139,13 +210,13 @@ fn expect_round_trip(file: Document) {
 
 test "a rewrite matches the model" (sample: Sample, policy: Policy, drops_zeros: Bool) {
   grid = sample.grid(policy, drops_zeros) else {
-    expect Document.parse(sample.file(), policy) fails _
+    expect Document.parse(sample.file().text(), policy) fails _
     return
   }
 
-  var file = Document.parse(sample.file(), policy)
+  var file = Document.parse(sample.file().text(), policy)
   if drops_zeros { file.matrix.drop_zeros() }
-  expect written(file).utf8_lossy() == expected_output(grid, sample.side)
+  expect written(file).utf8_lossy() == expected_output(grid)
   expect_round_trip(file)
 }
 
@@ -157,8 +228,8 @@ test "a comparison matches the model" (sample: Sample, extra: Item?) {
   }
 
   if extra is some(item) { other.items.push(item) }
-  a = Document.parse(sample.file(), :sum)
-  b = Document.parse(other.file(), :sum)
+  a = Document.parse(sample.file().text(), :sum)
+  b = Document.parse(other.file().text(), :sum)
   expect (matrix.compare(a.matrix, b.matrix) is :same)
     == (sample.grid(:sum, true) == other.grid(:sum, true))
 }
