@@ -103,10 +103,13 @@ fn banner_text(header: Banner) -> Text {
   "{header.format.name} {header.field.name} {symmetry}"
 }
 
-fn File.text(self) -> Text {
+fn File.text(self) -> Text { @text_under(@header, @rows.size) }
+
+// The lines keep their true form, whatever banner and count are put above them.
+fn File.text_under(self, banner: Banner, count: Int) -> Text {
   is_coordinate = @header.format is :coordinate
-  var text = "{banner_text(@header)}; {@height} {@width}"
-  if is_coordinate { text.add(" {@rows.size}") }
+  var text = "{banner_text(banner)}; {@height} {@width}"
+  if is_coordinate { text.add(" {count}") }
   for row in @rows {
     var words = List<Text>()
     if is_coordinate { words.push("{row.row + 1} {row.column + 1}") }
@@ -232,6 +235,124 @@ test "a comparison matches the model" (sample: Sample, extra: Item?) {
   b = Document.parse(other.file().text(), :sum)
   expect (matrix.compare(a.matrix, b.matrix) is :same)
     == (sample.grid(:sum, true) == other.grid(:sum, true))
+}
+
+type Verdict = sound | misdescribed | in_doubt
+type Miscount = Int where -1 <= it <= 1
+
+type Mistake = format(Format) | field(Field) | count(Miscount) | flip_entry(u8) | flip_all
+
+// Moves the chosen entries to the other triangle, if the file has a way to say that.
+fn File.flip(edit self, is_chosen: fn(Int) -> Bool) {
+  if @header.format is :array or @height != @width { return }
+  for index, edit entry in @rows {
+    if is_chosen(index) {
+      entry = Row {
+        ..entry,
+        row: entry.column,
+        column: entry.row,
+        value: across(@header.symmetry, entry.value),
+      }
+    }
+  }
+}
+
+// Reads the listed grid as README.md's table of wrong headers says, and fills in its mirrors.
+fn apply_symmetry(edit grid: Grid, declared: Symmetry, format: Format) -> Verdict {
+  if declared is :general { return :sound }
+  if grid.height != grid.width { return :in_doubt }
+
+  rows = grid.rows()
+  unpaired = rows.filter(r => grid.mirror_of(r) is none)
+  wrong = rows.filter(r => grid.mirror_of(r) is some(value) and value != across(declared, r.value))
+  if wrong.any(r => r.row != r.column) { return :in_doubt }
+
+  for r in unpaired {
+    grid.cells[r.row * grid.height + r.column] = across(declared, r.value)
+  }
+
+  for edit cell in grid.cells {
+    if format is :array and cell is none { cell = (0, 0) }
+  }
+
+  has_upper = rows.any(r => r.row < r.column)
+  is_mixture = has_upper and rows.any(r => r.row > r.column) and not unpaired.is_empty()
+  if is_mixture or not wrong.is_empty() { return :in_doubt }
+  if has_upper or (declared is :skew and rows.any(r => r.row == r.column)) {
+    :misdescribed
+  } else {
+    :sound
+  }
+}
+
+// Gives an array's values the positions that their count calls for, if there are any.
+fn File.placed_as(self, declared: Symmetry) -> File? {
+  if @header.format is :coordinate or @rows.size == @height * @width { return self }
+  if declared is :general or @height != @width { return none }
+
+  var rows = List<Row>()
+  for column in 0..@width {
+    for row in column + Int(declared is :skew)..@height {
+      rows.push(Row { ..try @rows.get(rows.size), row, column })
+    }
+  }
+
+  if rows.size == @rows.size { File { ..self, rows } } else { none }
+}
+
+// Returns what the file holds under this banner and count, or none if it has to be refused.
+fn File.read_under(self, banner: Banner, count: Int, policy: Policy) -> (Grid, Verdict)? {
+  are_both_single = banner.field is :integer | :real and @header.field is :integer | :real
+  field = if @rows.is_empty() or are_both_single { banner.field } else { @header.field }
+  is_skew = banner.symmetry is :skew and @height == @width
+  if field is :pattern and (is_skew or @header.format is :array) { return none }
+
+  var grid = try (try @placed_as(banner.symmetry)).grid(policy)
+  grid.is_pattern = field is :pattern
+  by_symmetry = apply_symmetry(edit grid, banner.symmetry, @header.format)
+  is_miscounted = @header.format is :coordinate and count != @rows.size
+  if by_symmetry is :in_doubt
+      or banner.format != @header.format
+      or banner.field != field
+      or is_miscounted {
+    return (grid, :in_doubt)
+  }
+
+  has_non_integer = @rows.any(r => r.spelling is not :plain or r.value.0 % 2 != 0)
+  is_misnamed = (field is :integer and has_non_integer)
+    or (banner.symmetry is :hermitian and field is not :complex)
+  (grid, if is_misnamed { :misdescribed } else { by_symmetry })
+}
+
+test "a misdescribed file is judged and rewritten as the model says" (
+  sample: Sample,
+  mistakes: [Mistake?; 3],
+  policy: Policy,
+) {
+  var file = sample.file(), count = file.rows.size
+  var banner = Banner { ..file.header, symmetry: each(Symmetry.all) }
+  for mistake in mistakes {
+    match mistake {
+      none => {}
+      some(:format(format)) => banner.format = format
+      some(:field(field)) => banner.field = field
+      some(:count(change)) => count = max(count + change, 0)
+      some(:flip_entry(index)) => file.flip(at => at == Int(index) % max(count, 1))
+      some(:flip_all) => file.flip(_ => true)
+    }
+  }
+
+  text = file.text_under(banner, count)
+  (grid, verdict) = file.read_under(banner, count, policy) else {
+    expect Document.parse(text, policy) fails _
+    return
+  }
+
+  parsed = Document.parse(text, policy)
+  expect parsed.flaws.is_empty() == (verdict is :sound)
+  expect parsed.is_in_doubt() == (verdict is :in_doubt)
+  expect written(parsed).utf8_lossy() == expected_output(grid)
+  expect_round_trip(parsed)
 }
 
 table Original  | lines: Str {
