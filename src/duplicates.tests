@@ -31,3 +31,9 @@ test "or says why it can't" {
   expect outcome(["1", "1e999999999"], :sum)
     == "{start}, and the exact sum is too large to write out"
 }
+
+test "the limit on a sum applies to the running total, in the file's order" {
+  expect outcome(["1e200000", "-1e200000", "1"], :sum) == "1"
+  expect outcome(["1e200000", "1", "-1e200000"], :sum)
+    == "line 2: (1, 2) is listed again, and the exact sum is too large to write out"
+}

@@ -237,6 +237,32 @@ test "a comparison matches the model" (sample: Sample, extra: Item?) {
     == (sample.grid(:sum, true) == other.grid(:sum, true))
 }
 
+type Dimension = Int where it >= 1
+
+// This leaves room under the limit for a coefficient's trailing zeros.
+type WideExponent = Int where -999_999_999_999_999_980 <= it <= 999_999_999_999_999_980
+
+test "a file with extreme sizes and values is rewritten faithfully" (
+  side: Dimension,
+  symmetry: Symmetry,
+  stored: List<(Dimension, Dimension, [(Int, WideExponent); 2])>,
+) {
+  is_complex = each(false, true)
+  header = Banner {
+    format: :coordinate,
+    field: if is_complex { :complex } else { :real },
+    symmetry,
+  }
+
+  var lines = "{banner_text(header)}; {side} {side} {stored.size}"
+  for (row, column, parts) in stored {
+    lines.add("; {min(row, side)} {min(column, side)} {parts[0].0}e{parts[0].1}")
+    if is_complex { lines.add(" {parts[1].0}D{parts[1].1}") }
+  }
+
+  expect_round_trip(Document.parse(file_of(lines), :last))
+}
+
 type Verdict = sound | misdescribed | in_doubt
 type Miscount = Int where -1 <= it <= 1
 
