@@ -1,5 +1,5 @@
 // A file's first line, as in "%%MatrixMarket matrix coordinate real general".
-import ./source { Invalid, Line, Source, is_comment, quoted }
+import ./source { Invalid, Line, Source, Words, is_comment, quoted }
 import ./symmetry { Symmetry }
 
 pub table Format | index_words: Size {
@@ -27,8 +27,19 @@ pub fn Banner.line(self) -> Text {
   "%%MatrixMarket matrix {self}"
 }
 
+// Case and spacing don't matter.
+pub spec fn Banner.is_named_by(self, line: [u8]) -> Bool {
+  opaque
+  symmetry = if @symmetry is :skew { "skew-symmetric" } else { @symmetry.name }
+  expected: Words = ["%%matrixmarket", "matrix", @format.name, @field.name, symmetry]
+  line.utf8_lossy().bytes.lower_ascii().word_list() == expected
+}
+
 pub fn Banner.read(edit input: Source) -> Banner {
-  // It takes exactly one line. What it makes of that line is only tested.
+  claim if succeeds {
+    (old input).lines_left().first() is some(first) and result.is_named_by(first)
+  }
+
   claim if succeeds {
     (old input).lines_left().size > 0 and input.lines_left() == (old input).lines_left()[1..]
   }

@@ -3,7 +3,17 @@ fn outcome(text: Str) -> Text {
   "{Banner.read(edit input) catch e { return "{e}" }}"
 }
 
-test "every banner reads back" (written: Banner) { expect outcome(written.line()) == "{written}" }
+test "every banner reads back" {
+  written = Banner {
+    format: each(Format.all),
+    field: each(Field.all),
+    symmetry: each(Symmetry.all),
+  }
+
+  line = written.line()
+  var input = Source.new(line)
+  expect Banner.read(edit input) == written
+}
 
 test "case and spacing don't matter" {
   expect outcome("%%matrixmarket  MATRIX\tArray Real Skew-Symmetric \r\n")

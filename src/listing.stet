@@ -5,7 +5,7 @@ import ./flaw { Flaw, any_leaves_doubt }
 import ./file_body { Body, have_width_of, is_array_order, spells_entry, spells_value }
 import ./matrix { Position, Shape, is_in_column_order }
 import ./number { Number, is_integer_text }
-import ./source { Invalid, Line, Source, Words, are_comments }
+import ./source { Invalid, Line, Source, Words, are_comments, file_lines }
 import ./symmetry { Symmetry, is_listed }
 import ./value { Value }
 
@@ -38,6 +38,10 @@ spec fn spell_entries(lines: [Words], format: Format, field: Field, entries: [En
 
 pub fn Listing.parse(contents: [u8]) -> Listing {
   spec body = Body.of(contents)
+  claim if succeeds {
+    file_lines(contents).first() is some(first) and result.declared.is_named_by(first)
+  }
+
   claim if succeeds { body.has_sizes(result.actual.format, result.shape) }
   claim if succeeds { result.shape.rows >= 0 and result.shape.columns >= 0 }
   claim if succeeds {
