@@ -160,11 +160,11 @@ pub proof fn order_is_ignored(a: Matrix, b: Matrix, symmetry: Symmetry) {
 
   if choose_form(a) returns for_a and choose_form(b) returns for_b {
     prove a.entries.size == b.entries.size and for_a.format == for_b.format
-    prove can_hold(for_a.field, b) and can_hold(for_b.field, a) and for_a.field == for_b.field
     prove has_symmetry(a, for_b.symmetry) and is_faithful(a, for_a.format, for_b.symmetry)
     prove has_symmetry(b, for_a.symmetry) and is_faithful(b, for_b.format, for_a.symmetry)
-    prove rank(for_a.format, for_a.symmetry) <= rank(for_a.format, for_b.symmetry)
-    prove rank(for_b.format, for_b.symmetry) <= rank(for_b.format, for_a.symmetry)
+
+    // Each choice was open to the other matrix, so neither ranks before the other.
+    prove rank(for_a.format, for_a.symmetry) == rank(for_b.format, for_b.symmetry)
   }
 
   if listed_positions(a, symmetry) returns from_a and listed_positions(b, symmetry) returns from_b {

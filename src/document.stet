@@ -60,10 +60,6 @@ pub fn Document.parse(contents: [u8], policy: Policy) -> Document {
     every entry in listed.entries { entry.value.is_one() }
   }
 
-  prove if is_pattern {
-    every _, stored in entries { stored.is_one() }
-  }
-
   listed_count = listed.entries.size
   duplicate_count = listed_count - entries.size
 

@@ -69,7 +69,6 @@ pub fn Listing.parse(contents: [u8]) -> Listing {
   sizes = input.next_line()
     else fail Invalid { line: input.line_number, reason: "the file ends before its size line" }
 
-  prove body.sizes == sizes.as_words() and body.lines == input.data_left()
   var listed = Listing.from_header(declared, sizes)
   match listed.actual.format {
     :coordinate => listed.read_coordinates(edit input, size_at(sizes, 2, "number of entries"))
@@ -141,7 +140,6 @@ fn Listing.read_coordinates(edit self, edit input: Source, declared_count: Int) 
         and spells_entry(lines[index], :coordinate, values.field, entry.position, entry.value)
     }
 
-    prove line.as_words() == lines[@entries.size]
     listed_value = values.read(line)
     position = Position {
       row: line.int_at(0, "row", 1, @shape.rows),
@@ -174,7 +172,6 @@ fn Listing.read_array(edit self, edit input: Source) {
     invariant values.format is :array and values.has_read(lines[..numbered.size], @declared.field)
     invariant every index, item in numbered { spells_value(lines[index], values.field, item.1) }
 
-    prove line.as_words() == lines[numbered.size]
     numbered.push((line.number, values.read(line)))
   }
 
@@ -196,12 +193,8 @@ fn Listing.read_array(edit self, edit input: Source) {
   }
 
   positions = array_positions(@shape, layout)
-  spec all_values = numbered
   for index, (line, listed_value) in take numbered {
     invariant @entries.size == index
-    invariant every done, entry in @entries {
-      entry.position == positions[done] and entry.value == all_values[done].1
-    }
 
     @entries.push(Entry { line, position: positions[index], value: listed_value })
   }
@@ -236,7 +229,7 @@ fn array_positions(shape: Shape, layout: Symmetry) -> List<Position> {
   var positions = List<Position>()
   if shape.rows == 0 { return positions }  // It may have far too many columns to loop over.
   for column in 1..=shape.columns {
-    invariant is_in_column_order(positions)
+    // The earlier columns are complete.
     invariant every other: Position {
       positions.has(other)
         == (shape.contains(other) and is_listed(layout, other) and other.column < column)

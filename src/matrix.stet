@@ -92,6 +92,12 @@ fn differing_positions(a: Matrix, b: Matrix) -> List<Position> {
   }
 
   stored = a.entries.keys() + b.entries.keys().filter(position => not a.entries.has(position))
+
+  // Everywhere else, both have a gap.
+  prove every position: Position {
+    stored.has(position) or a.value_at(position) == b.value_at(position)
+  }
+
   in_column_order(stored.filter(position => a.value_at(position) != b.value_at(position)))
 }
 

@@ -67,7 +67,7 @@ pub proof fn equal_if_exactly_equal(a: Number, b: Number) {
   unit = min(a.exponent, b.exponent)
   equality_is_exact(a, b)
   rescale(a, unit)
-  rescale(b, unit)
+  rescale(b, unit)  // Both are scaled by the same factor.
 }
 
 pub fn Number.negated(self) -> Number {
@@ -107,6 +107,7 @@ pub fn Number.plus(self, other: Number) -> Number? {
   claim if result is some(sum) { sum.exact() == @exact() + other.exact() }
   claim (result is not none) == can_add(@exact(), other.exact())
 
+  // The gap between the exponents is the gap between the last digits.
   proof {
     zeros_follow_exponent(self)
     zeros_follow_exponent(other)
@@ -117,6 +118,8 @@ pub fn Number.plus(self, other: Number) -> Number? {
   if (@exponent - other.exponent).abs() > max_sum_gap { return none }
 
   unit = min(@exponent, other.exponent)
+
+  // A sum in this unit is a sum on the common scale too.
   proof {
     rescale(self, unit)
     rescale(other, unit)
@@ -162,12 +165,10 @@ fn normalized(count: Integer, unit: Exponent) -> Number? {
   claim (result is none) == (last_place(exact) > max_exponent)
 
   if count.is_zero() { return Number.zero() }
-  proof shift_adds_zeros(count.value(), unit + max_exponent)
 
   // The step doubles while it succeeds, so that a long run of zeros takes few divisions.
   var coefficient = count, exponent = unit, step = 1
   loop {
-    invariant step >= 1 and exponent >= unit
     invariant coefficient.value() * power(10, exponent - unit) == count.value()
 
     proof shift_adds_zeros(coefficient.value(), exponent - unit)
@@ -223,8 +224,6 @@ pub fn Number.parse(word: Str) -> Number {
   if digits.is_empty() or digits.has('.') { fail Unreadable.malformed }
   written_exponent = parse_exponent(unsigned[end..])
   prove written.is_valid() and written.written_exponent() == written_exponent
-  prove are_digits(digits)
-  prove (written.sign == "-") == word.starts_with("-")
 
   proof if every digit in digits.bytes { digit == '0' } { zeros_at_end(digits, 0) }
   last = digits.bytes.find_last_where(digit => digit != '0') else return Number.zero()

@@ -75,7 +75,7 @@ pub fn Source.next_raw(edit self) -> [u8]? {
   none
 }
 
-pub proof fn first_line_and_rest(text: [u8]) {
+proof fn first_line_and_rest(text: [u8]) {
   spec first = text.cut('\n').0.trim()
   spec rest = lines_of(text.cut('\n').1 else [])
   claim lines_of(text) == if first.size > 0 { [first] + rest } else { rest }
@@ -83,8 +83,6 @@ pub proof fn first_line_and_rest(text: [u8]) {
   prove lines_of([]).size == 0
   if text.cut('\n').1 is some(after) {
     prove text.parts('\n') == [text.cut('\n').0] + after.parts('\n')
-  } else {
-    prove text.parts('\n') == [text]
   }
 }
 
@@ -100,8 +98,6 @@ pub fn Source.next_line(edit self) -> Line? {
   }
 
   loop {
-    invariant @data_left() == (old self).data_left()
-
     raw = try @next_raw()
     if raw.starts_with("%") {
       @comments.push(raw)

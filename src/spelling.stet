@@ -90,7 +90,4 @@ pub proof fn has_one_spelling(spelling: Spelling) {
   prove unsigned == significand + suffix
   end = unsigned.skip(0, ascii_set("0123456789."))
   prove end == significand.size
-  prove unsigned[..end] == significand and unsigned[end..] == suffix
-  prove significand.find_or_end('.') == spelling.whole.size
-  prove letter_size(suffix) == spelling.letter.size
 }

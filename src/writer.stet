@@ -116,13 +116,9 @@ fn value_words(stored: Value, field: Field) -> Text {
   // Other readers refuse an integer that has a point or an exponent.
   claim if field is :integer { parsed_int(result) is not none }
 
-  proof if stored.real.to_int() returns some(n) { int_is_word(n) }
   proof if stored.real.text() returns real {
     number_is_word(stored.real, real)
-    if stored.imaginary.text() returns imaginary {
-      number_is_word(stored.imaginary, imaginary)
-      word_before(real, imaginary)
-    }
+    if stored.imaginary.text() returns imaginary { number_is_word(stored.imaginary, imaginary) }
   }
 
   match field {

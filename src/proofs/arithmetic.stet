@@ -14,11 +14,7 @@ proof fn shift_adds_zeros(count: Int, places: Int) {
   require count != 0, places >= 0
   claim trailing_zeros(count * power(10, places)) == trailing_zeros(count) + places
 
-  if places > 0 {
-    shift_adds_zeros(count, places - 1)
-    shorter = count * power(10, places - 1)
-    prove count * power(10, places) == 10 * shorter and shorter != 0
-  }
+  if places > 0 { shift_adds_zeros(count, places - 1) }
 }
 
 proof fn zeros_follow_exponent(number: Number) {
@@ -36,6 +32,4 @@ proof fn too_large_for_int(number: Number) {
   claim not number.is_int()
 
   big.exponents_add(10, 19, number.exponent - 19)
-  prove power(10, 19) > (1 << 63) by { unfold power(10, 19) 20 }
-  prove power(10, number.exponent) > (1 << 63)
 }

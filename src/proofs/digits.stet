@@ -36,6 +36,5 @@ proof fn significant_digits(spelling: Spelling, last: Int) {
   claim spelling.count() != 0 and trailing_zeros(spelling.count()) == zeros
 
   zeros_at_end(digits, last + 1)
-  prove magnitude % 10 != 0
   shift_adds_zeros(signed, zeros)
 }

@@ -19,17 +19,12 @@ proof fn number_is_word(number: Number, word: [u8]) {
 
   written = Spelling.of(word)
   prove written.is_valid()
-  prove every byte in written.exponent { byte > '%' }
-  prove is_word(written.word())
   one_word(word)
 }
 
 proof fn int_is_word(n: Int) {
   spec word = signed_decimal(n)
   claim is_word(word) and word.word_list() == [word] and parsed_int(word) == n
-
-  int_reads_back(n, 0)
-  one_word(word)
 }
 
 proof fn one_word(word: [u8]) {
@@ -43,21 +38,6 @@ proof fn word_before(word: [u8], rest: [u8]) {
   require is_word(word), is_data(rest)
 
   claim is_data(line) and line.word_list() == [word] + rest.word_list()
-
-  prove line.word_start(0) == 0 and line.word_end(1) == word.size
-  prove line[..word.size] == word and line[word.size..] == " " + rest
-  space_before(rest)
-}
-
-proof fn space_before(rest: [u8]) {
-  require is_data(rest)
-  claim (" " + rest).word_list() == rest.word_list()
-
-  spaced = " " + rest
-  end = rest.word_end(1)
-  prove rest.word_start(0) == 0 and spaced.word_start(0) == 1
-  prove spaced.word_end(2) == end + 1
-  prove spaced[1..end + 1] == rest[..end] and spaced[end + 1..] == rest[end..]
 }
 
 // Two indexes or sizes, and perhaps more words after them.
@@ -71,14 +51,8 @@ proof fn pair_before(first: Int, second: Int, rest: [u8]) {
       and words_on(pair + " " + rest + "\n") == words + rest.word_list()
   }
 
-  int_is_word(first)
   int_is_word(second)
-  word_before(words[0], words[1])
-  if is_data(rest) {
-    word_before(words[1], rest)
-    word_before(words[0], words[1] + " " + rest)
-    prove pair + " " + rest == words[0] + " " + (words[1] + " " + rest)
-  }
+  if is_data(rest) { word_before(words[0], words[1] + " " + rest) }
 }
 
 spec fn data_of(text: [u8]) -> List<Words> {
@@ -91,7 +65,6 @@ proof fn parts_join(first: [u8], second: [u8]) {
   claim (first + "\n" + second).parts('\n') == first.parts('\n') + second.parts('\n')
 
   end = first.find_or_end('\n')
-  prove (first + "\n" + second).find_or_end('\n') == end
   if end < first.size { parts_join(first[end + 1..], second) }
 }
 
@@ -105,17 +78,12 @@ proof fn after_line(text: [u8], line: [u8]) {
   require text.size == 0 or text.ends_with("\n"), line.size > 0, line[0] > ' ', not line.has('\n')
   claim lines_of(text + line + "\n") == lines_of(text) + [line.trim()]
 
-  prove line.parts('\n') == [line] and line.trim().size > 0
-
   prove lines_of([]).size == 0 and lines_of(line) == [line.trim()]
 
   lines_join(line, [])
-  prove lines_of(line + "\n") == [line.trim()]
   if text.size > 0 {
     start = text[..text.size - 1]
-    prove text == start + "\n" + [] and text + line + "\n" == start + "\n" + (line + "\n")
     lines_join(start, [])
-    prove lines_of(text) == lines_of(start)
     lines_join(start, line + "\n")
   }
 }
@@ -144,7 +112,6 @@ proof fn body_is_data(text: [u8]) {
   claim Body.of(text) == Body { sizes: data_of(text)[0], lines: data_of(text)[1..] }
 
   lines = lines_of(text)
-  source.first_line_and_rest(text)
   prove lines.size > 0 and lines[0].starts_with("%")
   prove lines == [lines[0]] + lines[1..]
   prove data_in(lines) == data_in(lines[1..])

@@ -58,7 +58,6 @@ proof fn signed_notation(number: Number, unsigned: Spelling) {
   claim number.is_written_as(word)
 
   signed = Spelling { ..unsigned, sign: if number.coefficient.negative { "-" } else { "" } }
-  decimal_back(number.coefficient.magnitude.value())
   prove signed.word() == word
   has_one_spelling(signed)
   prove number.is_spelled(signed)
