@@ -40,7 +40,7 @@ pub fn Document.parse(contents: [u8], policy: Policy) -> Document {
     every entry in file.entries { result.matrix.entries.get(entry.position) == entry.value }
   }
 
-  // A file is never trusted if it has lost a line, or lacks the symmetry that it declares.
+  // A file is never trusted if it lacks the form, the count or the symmetry that it declares.
   claim if succeeds and not result.is_in_doubt() {
     Body.of(contents).has_form_of(result.declared)
       and has_symmetry(result.matrix, result.declared.symmetry)

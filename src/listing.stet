@@ -49,6 +49,7 @@ pub fn Listing.parse(contents: [u8]) -> Listing {
   }
 
   claim if succeeds and result.actual.field is :pattern { result.actual.symmetry is not :skew }
+  claim if succeeds and body.lines.size == 0 { result.actual.field == result.declared.field }
 
   // The header's symmetry is only set aside here if the matrix isn't square.
   claim if succeeds {
@@ -122,6 +123,7 @@ fn Listing.read_coordinates(edit self, edit input: Source, declared_count: Int) 
   proved require @entries.is_empty() and @actual.format is :coordinate
   spec lines = (old input).data_left()
   claim if succeeds { @has_entries_of(lines) }
+  claim if succeeds and lines.size == 0 { @actual.field == @declared.field }
   claim @has_header_of(old self)
   claim if succeeds {
     any_leaves_doubt(@flaws)
@@ -159,6 +161,7 @@ fn Listing.read_array(edit self, edit input: Source) {
   proved require @actual.symmetry is :general or @shape.rows == @shape.columns
   spec lines = (old input).data_left()
   claim if succeeds { @has_entries_of(lines) }
+  claim if succeeds and lines.size == 0 { @actual.field == @declared.field }
   claim @has_header_of(old self)
   claim if succeeds {
     any_leaves_doubt(@flaws)

@@ -111,6 +111,8 @@ fn rewrite(file: cli.FileOrDash, policy: Policy, options: Rewrite) -> u8 {
       }
   }
 
+  claim if succeeds { writer.write returned _ and writer.write.calls.size == 1 }
+
   if options.out is some(out) and file.path() is some(path) and io.is_same_file(path, out.path()) {
     fail Trouble { message: "--out names the input, which would be lost" }
   }
