@@ -69,17 +69,46 @@ Anything else is refused with its line number, such as an index outside the matr
 The matrix is held in memory, at about 300 bytes an entry. Rewriting 15 million entries (580 MB) took 16 seconds.
 
 ## What's proved, and what's tested
-These are proved of numbers and matrices once they're in memory:
-- Two numbers are equal just when they have the same value. Negating a number is exact, and so is any sum of two that isn't refused.
-- Settling duplicates loses no position and adds none, and changes a value only where the policy lets another entry overrule it. `reject` refuses just the lists that have duplicates.
-- Expanding fills in exactly the missing mirrors, and never changes a listed value.
+### Proved
+These hold for every input. `stet prove --list-claims` shows the claims themselves.
+
+**Numbers**
+- A word is read as a number just when it follows the grammar in src/spelling.stet and is within the limit on exponents. The number is exactly what the word stands for.
+- Every number that's printed reads back as the same number.
+- Two numbers are equal just when they have the same value. Negatives, conjugates and sums are exact.
+
+**Reading a file**
+- If a file is read, its banner and size are the ones written, and each line of data becomes one entry, inside the matrix, with that line's position and exact value. An array's values fill the whole matrix or its listed triangle, in column order.
+- Settling duplicates loses no position and adds none. `sum` leaves the exact total, `first` and `last` leave that entry's value, and `reject` and `equal` change no value.
+- `reject` refuses just the files that have duplicates, and `equal` just those whose duplicates differ. `sum` refuses only where adding a value to the running total passes a limit in NOTES.md. `first` and `last` refuse nothing.
+- The matrix stores just the settled entries, their missing mirrors and a skew-symmetric array's zero diagonal. No mirrors are added if a listed pair disagrees, or if the matrix isn't square.
+- A file is in doubt just when it has a mistake that the table above says needs `--repair`. So one that isn't has the format, the count and the symmetry that its header declares.
+
+**Symmetry and the compact form**
 - The symmetry that's detected holds at every position, and a matrix is called general only if it has no other.
-- Symmetric storage is chosen only when every mirrored pair agrees, and always when it's faithful. Expanding the chosen triangle gives back exactly the stored entries, zeros included, apart from a skew-symmetric array's diagonal, which is only proved to be zero.
-- The positions to be written are just the stored ones in that triangle, sorted, with no repeats. The integer and real fields are chosen only if every imaginary part is zero.
-- `rewrite` runs the step that drops zeros only with `--drop-zeros`. That step removes them all, and changes no value.
-- Two matrices are called the same just when their sizes and all their values match, and both or neither are patterns.
-- Without `--repair`, a file that was found to be in doubt isn't loaded for `rewrite` or `compare`.
+- Symmetric storage is chosen only when every mirrored pair agrees, and always when it's faithful. Expanding the chosen triangle gives back exactly the stored entries, zeros included.
+- The array format is chosen just for a matrix with no gaps that isn't empty or a pattern. The field is the narrowest that holds every value, so it's integer only if all are whole numbers that fit in 64 bits.
+- The form and the listed positions don't depend on the order in which the entries were stored.
 
-The proofs share a few short definitions with the code, which are only tested: a complex value's negative and conjugate, whether it's real or zero, which triangle a file lists, and that a gap counts as zero.
+**Writing a file**
+- After its banner and comments, the output has a true size line, and then one line for each stored entry in the chosen triangle, sorted, and nothing else. Each line spells its entry's exact value, and gives its position or, in an array, stands in its place.
 
-These are only tested too: reading and printing text, numbers included; finding a header's mistakes, and judging which leave doubt; totalling duplicates under `sum`; choosing the array format and the integer field; how the steps are joined; and the reports and exit codes. The tests compare whole outputs with a plain model on generated files, damage files at random, and cut the power while `-o` saves.
+**The commands**
+- Every command settles duplicates by the chosen policy. Without `--repair`, `rewrite` and `compare` don't use a file that's in doubt.
+- A `rewrite` that succeeds has written the matrix that it loaded, once. That loses its stored zeros just with `--drop-zeros`, which changes no value.
+- Once it has loaded both files, `compare` exits with 0 just when their sizes and all their values match, and both or neither are patterns.
+
+### Where the proofs stop
+- They're about calls that return. They don't rule out a panic or bound time or memory. Indexes and overflow are checked at run time.
+- They begin with the options once parsed and the file's bytes once read, and end with the bytes that the writer passes to its `send` function.
+- They don't say that a well-formed file's lines are accepted, only what they mean if they are. So that a whole rewritten file can be read again is only tested.
+- They rest on this project's own definitions of a number's spelling, a file's lines (src/source.stet and src/file_body.stet) and the symmetries (src/symmetry.stet). Where a definition calls the code, as for a mirror's value or a gap's, that code has its own claim. The definitions haven't been compared with another Matrix Market reader.
+
+### Only tested
+- That well-formed files are accepted, and that a rewritten file reads back as the same matrix.
+- The words of a written banner, for all 32 banners, and that comments are kept.
+- Choosing the shorter notation for a number.
+- Finding the header mistakes that leave no doubt.
+- Options, messages, reports, the other exit codes, and saving with `-o`.
+
+The tests compare whole outputs with a plain model, on generated files of up to 3 x 3 in every format, field and symmetry, square or not, with true and false headers. Others rewrite files with extreme sizes and exponents, damage files at random, cut the power while `-o` saves, and run the built program on a million entries.
