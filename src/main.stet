@@ -6,7 +6,7 @@ import ./document { Document }
 import ./duplicates { Policy }
 import ./matrix { Matrix, is_same_matrix }
 import ./report
-import ./source { Invalid }
+import ./source { Invalid, are_comments }
 import ./writer
 
 // Checks Matrix Market files, and rewrites them in their most compact faithful form.
@@ -119,11 +119,16 @@ fn rewrite(file: cli.FileOrDash, policy: Policy, options: Rewrite) -> u8 {
 
   var loaded = load(file, policy, options.repair)
   if options.drop_zeros { loaded.matrix.drop_zeros() }
-  io.save_or_print(options.out?.path(), add => {
-    _ = writer.write(loaded.matrix, loaded.comments, add)
-  })
-
+  write_out(loaded, options.out?.path())
   exit_ok
+}
+
+fn write_out(file: Document, out: Path?) {
+  proved require are_comments(file.comments)
+  claim if succeeds { writer.write returned _ }
+  claim if succeeds { writer.write.calls.size == 1 }
+
+  io.save_or_print(out, add => { _ = writer.write(file.matrix, file.comments, add) })
 }
 
 fn compare(first: cli.FileOrDash, second: cli.FileOrDash, policy: Policy, options: Compare) -> u8 {
