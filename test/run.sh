@@ -47,6 +47,11 @@ ln -s report.mtx link.mtx
 expect_exit 2 "$PROGRAM" rewrite report.mtx -o link.mtx
 expect_text err 'names the input'
 
+cp report.mtx original
+expect_exit 2 "$PROGRAM" rewrite - --drop-zeros -o report.mtx < report.mtx
+expect_text err 'names the input'
+cmp original report.mtx
+
 expect_exit 2 "$PROGRAM" rewrite missing
 expect_text err 'no such file or folder'
 
