@@ -43,14 +43,21 @@ diff expected out
 expect_exit 0 "$PROGRAM" rewrite report.mtx -o small.mtx
 diff expected small.mtx
 
-ln -s report.mtx link.mtx
-expect_exit 2 "$PROGRAM" rewrite report.mtx -o link.mtx
-expect_text err 'names the input'
-
+# However the two are named, the output never replaces the input, and may replace any other file.
 cp report.mtx original
-expect_exit 2 "$PROGRAM" rewrite - --drop-zeros -o report.mtx < report.mtx
-expect_text err 'names the input'
-cmp original report.mtx
+ln -s report.mtx link.mtx
+ln report.mtx hard.mtx
+for input in report.mtx link.mtx hard.mtx /dev/stdin -; do
+  for output in report.mtx "$PWD/report.mtx" link.mtx hard.mtx; do
+    expect_exit 2 "$PROGRAM" rewrite "$input" --drop-zeros -o "$output" < report.mtx
+    expect_text err 'names the input'
+    cmp original "$output"
+  done
+
+  cp original other.mtx
+  expect_exit 0 "$PROGRAM" rewrite "$input" -o other.mtx < report.mtx
+  diff expected other.mtx
+done
 
 expect_exit 2 "$PROGRAM" rewrite missing
 expect_text err 'no such file or folder'
