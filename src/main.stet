@@ -1,7 +1,7 @@
 // The mtx command. This is the only module that touches files and streams.
 import cli
 import io
-import system
+import system { Stdin }
 import ./document { Document }
 import ./duplicates { Policy }
 import ./matrix { Matrix, is_same_matrix }
@@ -113,7 +113,7 @@ fn rewrite(file: cli.FileOrDash, policy: Policy, options: Rewrite) -> u8 {
 
   claim if succeeds { writer.write returned _ and writer.write.calls.size == 1 }
 
-  if options.out is some(out) and file.path() is some(path) and io.is_same_file(path, out.path()) {
+  if options.out is some(out) and is_same_file(file, out.path()) {
     fail Trouble { message: "--out names the input, which would be lost" }
   }
 
@@ -121,6 +121,12 @@ fn rewrite(file: cli.FileOrDash, policy: Policy, options: Rewrite) -> u8 {
   if options.drop_zeros { loaded.matrix.drop_zeros() }
   write_out(loaded, options.out?.path())
   exit_ok
+}
+
+fn is_same_file(input: cli.FileOrDash, out: Path) -> Bool {
+  if input.path() is some(path) { return io.is_same_file(path, out) }
+  :ok(redirected) = Stdin.stat_file() else return false
+  io.stat(out) is some(existing) and existing.is_same_file(redirected)
 }
 
 fn write_out(file: Document, out: Path?) {
