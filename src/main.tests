@@ -90,7 +90,7 @@ test "two commands at once act as if one ran after the other" with scenarios {
 
 test "a reader that goes away ends the tool with 141" with scenarios {
   with_tool(() => {
-    process = start_command("rewrite full")
+    process = start_command(each("rewrite full", "check full", "compare full half"))
     process.close_output()
     expect process.wait_for_exit(1m) == 141
   })

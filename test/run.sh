@@ -62,5 +62,12 @@ done
 expect_exit 2 "$PROGRAM" rewrite missing
 expect_text err 'no such file or folder'
 
+# A command whose output is lost hasn't done its job.
+with_full_disk() { "$@" > /dev/full; }
+for command in check rewrite 'compare small.mtx'; do
+  expect_exit 2 with_full_disk "$PROGRAM" $command report.mtx
+  expect_text err 'standard output: the disk is full'
+done
+
 expect_exit 0 "$PROGRAM" --help
 expect_text out usage
