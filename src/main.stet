@@ -166,6 +166,9 @@ fn run(options: Options) -> u8 {
   // Every command settles duplicates by the policy that I chose.
   claim before Document.parse(_, used) { used == options.duplicates }
 
+  // Output only goes through calls that fail if it's lost.
+  claim never uses Console except [io.with_stdout, io.save_or_print]
+
   policy = options.duplicates
   match options.command {
     :check(files) => check(files, policy)
