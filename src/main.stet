@@ -48,6 +48,8 @@ data Trouble { message: Text }
 // Control characters are escaped, since a message may quote a stranger's file.
 fn complain(message: Str) { Log.line("mtx: {system.unquoted_line(message)}") }
 
+fn print_line(text: Str) { io.with_stdout(add => add("{text}\n")) }
+
 fn read_contents(file: cli.FileOrDash) -> List<u8> { io.reader_or_stdin(file.path()).read_all() }
 
 fn load(file: cli.FileOrDash, policy: Policy, may_repair: Bool) -> Document {
@@ -88,12 +90,12 @@ fn check_file(file: cli.FileOrDash, policy: Policy) -> u8 {
   }
 
   loaded = Document.parse(contents, policy) catch mistake {
-    Console.print(report.unreadable(file.text(), mistake))
+    print_line(report.unreadable(file.text(), mistake))
     return exit_no
   }
 
   code = if loaded.flaws.is_empty() { exit_ok } else { exit_no }
-  Console.print(report.summary(file.text(), loaded))
+  print_line(report.summary(file.text(), loaded))
   code
 }
 
@@ -158,7 +160,7 @@ fn compare(first: cli.FileOrDash, second: cli.FileOrDash, policy: Policy, option
   a = load(first, policy, options.repair)
   b = load(second, policy, options.repair)
   outcome = matrix.compare(a.matrix, b.matrix)
-  Console.print(report.comparison(outcome, a.matrix, b.matrix))
+  print_line(report.comparison(outcome, a.matrix, b.matrix))
   if outcome is :same { exit_ok } else { exit_no }
 }
 
