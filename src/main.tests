@@ -199,6 +199,13 @@ test "check carries on past a bad file, and exits with the worst code" with scen
   })
 }
 
+test "check doesn't read standard input twice" with scenarios {
+  with_tool(() => {
+    expect run_command("check - -", input: half_with("1"))
+      == trouble("only one of the files can be standard input")
+  })
+}
+
 test "a file can't send control codes to the terminal" with scenarios {
   with_tool(() => {
     outcome = run_command("{each("check", "rewrite")} -", input: half_with("\u{1b}[31m"))
