@@ -206,6 +206,28 @@ test "check doesn't read standard input twice" with scenarios {
   })
 }
 
+test "a file's report doesn't depend on what's checked with it" with scenarios {
+  operands = ["-", "half", "short", "nothing"]
+  names = [each(operands), each(operands), each(operands)]
+  with_tool(() => {
+    together = run_command("check {names.join(" ")}", input: half_with("1"))
+    if names.count(name => name == "-") > 1 {
+      expect together == trouble("only one of the files can be standard input")
+      return
+    }
+
+    var expected = CommandResult {}
+    for name in names {
+      alone = run_command("check {name}", input: half_with("1"))
+      expected.exit_code = max(expected.exit_code, alone.exit_code)
+      expected.stdout += alone.stdout
+      expected.stderr += alone.stderr
+    }
+
+    expect together == expected
+  })
+}
+
 test "a file can't send control codes to the terminal" with scenarios {
   with_tool(() => {
     outcome = run_command("{each("check", "rewrite")} -", input: half_with("\u{1b}[31m"))
