@@ -52,6 +52,12 @@ fn print_line(text: Str) { io.with_stdout(add => add("{text}\n")) }
 
 fn read_contents(file: cli.FileOrDash) -> List<u8> { io.reader_or_stdin(file.path()).read_all() }
 
+fn refuse_repeated_stdin(files: [cli.FileOrDash]) {
+  if files.count(file => file.path() is none) > 1 {
+    fail Trouble { message: "only one of the files can be standard input" }
+  }
+}
+
 fn load(file: cli.FileOrDash, policy: Policy, may_repair: Bool) -> Document {
   claim if succeeds { may_repair or not result.is_in_doubt() }
   claim before Document.parse(contents, used) {
@@ -78,6 +84,7 @@ fn load(file: cli.FileOrDash, policy: Policy, may_repair: Bool) -> Document {
 
 // Carries on past a bad file, and returns the worst exit code.
 fn check(files: [cli.FileOrDash], policy: Policy) -> u8 {
+  refuse_repeated_stdin(files)
   var worst = exit_ok
   for file in files { worst = max(worst, check_file(file, policy)) }
   worst
@@ -153,10 +160,7 @@ fn compare(first: cli.FileOrDash, second: cli.FileOrDash, policy: Policy, option
 
   claim before load(_, _, may_repair) { may_repair == options.repair }
 
-  if first.path() is none and second.path() is none {
-    fail Trouble { message: "only one of the files can be standard input" }
-  }
-
+  refuse_repeated_stdin([first, second])
   a = load(first, policy, options.repair)
   b = load(second, policy, options.repair)
   outcome = matrix.compare(a.matrix, b.matrix)
