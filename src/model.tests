@@ -381,6 +381,28 @@ test "a misdescribed file is judged and rewritten as the model says" (
   expect_round_trip(parsed)
 }
 
+test "any two files that are joined are refused at the join" (
+  first: Sample,
+  second: Sample,
+  policy: Policy,
+) {
+  start = first.file().text()
+  rest = second.file().text()
+  joined = start + each(rest, rest.lower_ascii(), " {rest}", "\u{feff}{rest}")
+  _ = Document.parse(joined, policy) catch mistake { expect mistake.line == start.lines().size + 1 }
+
+  expect Document.parse(joined, policy) fails _
+}
+
+// Tools that keep a file's comments may keep its old banner among them.
+test "another banner above the size line is only a comment" (sample: Sample, other: Banner) {
+  text = sample.file().text()
+  (own_banner, some(body)) = text.cut('\n') else panic("a file has a size line")
+  commented = Document.parse("{own_banner}\n{file_of(banner_text(other))}{body}", :sum)
+  expect commented.matrix == Document.parse(text, :sum).matrix
+  expect_round_trip(commented)
+}
+
 table Original  | lines: Str {
   hermitian     | "coordinate complex hermitian; % note; 3 3 3; 1 1 1 0; 3 2 -1.5e-3 2D+1; 3 2 1 1"
   skew_array    | "array real skew-symmetric; 3 3; 1; 0; 2.5"
