@@ -10,6 +10,7 @@ pub Invalid is Shown {
 
 pub type Source {
   rest: [u8],
+  has_read_data: Bool = false,
   pub readonly line_number: Int = 0,
   pub readonly comments: List<List<u8>> = [],  // These are bytes, since old files aren't UTF-8.
 }
@@ -18,6 +19,7 @@ pub type Source {
 pub data Line { number: Int, words: List<Str> }
 
 const byte_order_mark: [u8; 3] = [0xef, 0xbb, 0xbf]
+const banner_start = "%%MatrixMarket"
 
 pub type Words = List<List<u8>>
 
@@ -100,10 +102,16 @@ pub fn Source.next_line(edit self) -> Line? {
   loop {
     raw = try @next_raw()
     if raw.starts_with("%") {
+      // As a comment, a banner would hide that the next size line isn't an entry.
+      if @has_read_data and raw.first_items(banner_start.size).equals_no_case_ascii(banner_start) {
+        fail Invalid { line: @line_number, reason: "a second matrix begins here" }
+      }
+
       @comments.push(raw)
       continue
     }
 
+    @has_read_data = true
     text = raw.utf8() else fail Invalid { line: @line_number, reason: "this isn't text" }
     return Line { number: @line_number, words: text.words().list() }
   }
