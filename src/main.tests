@@ -185,6 +185,14 @@ test "check says why a matrix is general" with scenarios {
   })
 }
 
+test "check doesn't blame a sound pair of a matrix that's nearly Hermitian" with scenarios {
+  input = file_of("coordinate complex general; 3 3 4; 2 1 1 2; 1 2 1 -2; 3 2 5 1; 2 3 5.1 -1")
+  with_tool(() => {
+    expect run_command("check -", input: input).stdout
+      .contains(" general, as (3, 2) is 5+1i but (2, 3) is 5.1-1i\n")
+  })
+}
+
 test "check carries on past a bad file, and exits with the worst code" with scenarios {
   with_tool(() => {
     checked = run_command("check nothing twice upper half")
