@@ -78,7 +78,7 @@ fn true_symmetry(a: Matrix) -> Text {
   if a.shape.rows != a.shape.columns { return "general, as it isn't square" }
 
   here =
-    Symmetry.symmetric.first_breach(a) else panic("a square matrix with no breach is symmetric")
+    symmetry.counterexamples(a).first() else panic("a square matrix with no breach is symmetric")
   across = Symmetry.symmetric.mirror(here)
   "general, as {here} is {a.value_at(here)} but {across} is {a.value_at(across)}"
 }

@@ -80,6 +80,18 @@ pub fn Symmetry.detect(a: Matrix) -> Symmetry {
     else :general
 }
 
+// Returns positions whose pairs, between them, show that a square matrix is general.
+pub fn counterexamples(a: Matrix) -> List<Position> {
+  proved require a.shape.rows == a.shape.columns
+  claim every kind: Symmetry {
+    has_symmetry(a, kind) or any position in result {
+      not pair_agrees(kind, a.value_at(position).exact(), a.value_at(position.transposed()).exact())
+    }
+  }
+
+  if Symmetry.symmetric.first_breach(a) is some(position) { [position] } else { [] }
+}
+
 // Returns the first stored entry, in column order, that disagrees with its mirror.
 pub fn Symmetry.first_breach(self, a: Matrix) -> Position? {
   in_column_order(a.entries.keys().filter(position => not @holds_at(a, position))).first()
