@@ -180,6 +180,11 @@ test "check says why a matrix is general" with scenarios {
   with_tool(() => {
     expect run_command("check -", input: file_of("array real general; 2 2; 1; 2; 3; 4")).stdout
       .contains(" general, as (2, 1) is 2 but (1, 2) is 3\n")
+    expect run_command("check -", input: file_of("array real general; 2 2; 1; 2; -2; 0")).stdout
+      .contains(" general, as (2, 1) is 2 but (1, 2) is -2, while (1, 1) is 1\n")
+    mixed = file_of("coordinate real general; 3 3 4; 2 1 2; 1 2 -2; 3 1 5; 1 3 5")
+    expect run_command("check -", input: mixed).stdout
+      .contains(" is -2, while (3, 1) and (1, 3) are both 5\n")
     expect run_command("check -", input: file_of("array real general; 1 2; 1; 2")).stdout
       .contains(" general, as it isn't square\n")
   })

@@ -71,16 +71,23 @@ fn verdict(file: Document) -> Str {
   if file.is_in_doubt() { "misdescribed, and needs --repair" } else { "misdescribed" }
 }
 
-// For a square matrix without any symmetry, this names a pair that isn't symmetric.
+// For a square matrix without any symmetry, this names the pairs that rule them out.
 fn true_symmetry(a: Matrix) -> Text {
   found = Symmetry.detect(a)
   if found is not :general { return found.word }
   if a.shape.rows != a.shape.columns { return "general, as it isn't square" }
 
-  here =
-    symmetry.counterexamples(a).first() else panic("a square matrix with no breach is symmetric")
+  pairs = symmetry.counterexamples(a).map(position => pair_at(a, position))
+  "general, as {pairs.join(", while ")}"
+}
+
+fn pair_at(a: Matrix, here: Position) -> Text {
+  own = a.value_at(here)
+  if here.is_diagonal() { return "{here} is {own}" }
+
   across = Symmetry.symmetric.mirror(here)
-  "general, as {here} is {a.value_at(here)} but {across} is {a.value_at(across)}"
+  if a.value_at(across) == own { return "{here} and {across} are both {own}" }
+  "{here} is {own} but {across} is {a.value_at(across)}"
 }
 
 fn compact_form(a: Matrix) -> Text {

@@ -69,15 +69,16 @@ pub fn Symmetry.holds_for(self, a: Matrix) -> Bool {
     or (a.shape.rows == a.shape.columns and a.entries.all((position, _) => @holds_at(a, position)))
 }
 
-// A real symmetric matrix is Hermitian too, so the plainest symmetry is tried first.
+// A real symmetric matrix is Hermitian too, so the plainest symmetry comes first.
+const mirrored_kinds = [Symmetry.symmetric, Symmetry.skew, Symmetry.hermitian]
+
 pub fn Symmetry.detect(a: Matrix) -> Symmetry {
   claim has_symmetry(a, result)
   claim every other: Symmetry {
     if result is :general and has_symmetry(a, other) { other is :general }
   }
 
-  [Symmetry.symmetric, Symmetry.skew, Symmetry.hermitian].first_where(kind => kind.holds_for(a))
-    else :general
+  mirrored_kinds.first_where(kind => kind.holds_for(a)) else :general
 }
 
 // Returns positions whose pairs, between them, show that a square matrix is general.
@@ -89,11 +90,24 @@ pub fn counterexamples(a: Matrix) -> List<Position> {
     }
   }
 
-  if Symmetry.symmetric.first_breach(a) is some(position) { [position] } else { [] }
+  var breaches = List<Position>()
+  for kind in mirrored_kinds {
+    position = kind.first_breach(a) else continue
+    if mirrored_kinds.all(other => not other.holds_at(a, position)) { return [position] }
+    _ = breaches.push_unique(position)
+  }
+
+  breaches
 }
 
 // Returns the first stored entry, in column order, that disagrees with its mirror.
-pub fn Symmetry.first_breach(self, a: Matrix) -> Position? {
+fn Symmetry.first_breach(self, a: Matrix) -> Position? {
+  claim if result is some(position) {
+    not @holds_at(a, position)
+  } else {
+    a.shape.rows != a.shape.columns or has_symmetry(a, self)
+  }
+
   in_column_order(a.entries.keys().filter(position => not @holds_at(a, position))).first()
 }
 
