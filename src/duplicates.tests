@@ -37,3 +37,8 @@ test "the limit on a sum applies to the running total, in the file's order" {
   expect outcome(["1e200000", "1", "-1e200000"], :sum)
     == "line 2: (1, 2) is listed again, and the exact sum is too large to write out"
 }
+
+test "short lines can't lengthen a total without end" {
+  expect outcome(["1", "1e-100000", "1e-200000", "1e-300000", "1e-400000"], :sum)
+    == "line 5: (1, 2) is listed again, and the exact sum is too large to write out"
+}
