@@ -107,6 +107,11 @@ pub fn Number.plus(self, other: Number) -> Number? {
   claim if result is some(sum) { sum.exact() == @exact() + other.exact() }
   claim (result is not none) == can_add(@exact(), other.exact())
 
+  // However many numbers are added up, the work for each stays bounded.
+  claim if result is some(sum) and not @is_zero() and not other.is_zero() {
+    big.bit_size(sum.coefficient.magnitude.value()) <= 1_000_000
+  }
+
   // The gap between the exponents is the gap between the last digits.
   proof {
     zeros_follow_exponent(self)
