@@ -18,7 +18,7 @@
 7. The output is sorted, and apart from comments it depends only on the entries stored, and not on how the input listed them.
 
 ## Other rules
-- Two limits aren't in the spec. The exponent of a number's last nonzero digit has to be within 10^18 of zero, even in a sum, and an exponent as written has to fit in 64 bits. `--duplicates sum` refuses to add two nonzero values whose last digits are more than 100,000 places apart, since two short lines could otherwise ask for billions of digits. It adds in the file's order, which can decide whether it meets a limit, but never changes a total.
+- These limits aren't in the spec. The exponent of a number's last nonzero digit has to be within 10^18 of zero, even in a sum, and an exponent as written has to fit in 64 bits. `--duplicates sum` refuses to add two nonzero values whose last digits are more than 100,000 places apart, or whose total has more than about 300,000 significant digits (a million bits), since short lines could otherwise ask for a number with billions. It adds in the file's order, which can decide whether it meets a limit, but never changes a total.
 - "Most compact" means the fewest numbers listed. A real value is written in the shorter of plain and scientific notation, and an integer always in full.
 - With `--drop-zeros` the output lists no zeros, even if an array with them would be shorter.
 - Duplicates that sum to zero leave a stored zero. A pattern's duplicates count once under any policy but `reject`.

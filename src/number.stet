@@ -11,6 +11,9 @@ const max_exponent = 1_000_000_000_000_000_000
 // 10,000 places, so no sum of a library's values comes near this.
 pub const max_sum_gap = 100_000
 
+// Without this, each further line could lengthen a total by that gap. It's about 300,000 digits.
+const max_sum_bits = 1_000_000
+
 type Exponent = Int where -max_exponent <= it <= max_exponent
 
 // The number `coefficient * 10^exponent`.
@@ -83,7 +86,8 @@ pub spec fn can_add(a: Int, b: Int) -> Bool {
   a == 0
     or b == 0
     or (-100_000 <= last_place(a) - last_place(b) <= 100_000
-      and last_place(a + b) <= 1_000_000_000_000_000_000)
+      and last_place(a + b) <= 1_000_000_000_000_000_000
+      and significant_bits(a + b) <= 1_000_000)
 }
 
 // The power of ten that the last nonzero digit stands for.
@@ -94,6 +98,13 @@ spec fn trailing_zeros(count: Int) -> Int {
   claim result >= 0
 
   if count == 0 or count % 10 != 0 { 0 } else { 1 + trailing_zeros(count / 10) }
+}
+
+spec fn significant_bits(count: Int) -> Int {
+  decreases if count < 0 { -count } else { count }
+
+  if count != 0 and count % 10 == 0 { return significant_bits(count / 10) }
+  big.bit_size(if count < 0 { -count } else { count })
 }
 
 // Returns the exact sum, or none if it's too large to write out.
@@ -130,7 +141,10 @@ pub fn Number.plus(self, other: Number) -> Number? {
     rescale(other, unit)
   }
 
-  normalized(@scaled_to(unit).add(other.scaled_to(unit)), unit)
+  total = try normalized(@scaled_to(unit).add(other.scaled_to(unit)), unit)
+  proof zeros_add_no_bits(total.coefficient.value(), total.exponent + max_exponent)
+  if total.coefficient.magnitude.bit_length() > max_sum_bits { return none }
+  total
 }
 
 // A coefficient doesn't end in 0, so a number with a negative exponent isn't whole.

@@ -133,6 +133,8 @@ test "sums are exact" {
 test "a sum that's too large to write out is refused" {
   expect sum("1e100000", "1")?.size == 100_001
   expect sum("1e100001", "1") is none
+  expect sum("1".repeat(301_030), "1")?.size == 301_030
+  expect sum("1".repeat(301_031), "1") is none
   expect sum("5e1000000000000000000", "5e1000000000000000000") is none
 }
 

@@ -17,6 +17,13 @@ proof fn shift_adds_zeros(count: Int, places: Int) {
   if places > 0 { shift_adds_zeros(count, places - 1) }
 }
 
+proof fn zeros_add_no_bits(count: Int, places: Int) {
+  require places >= 0
+  claim significant_bits(count * power(10, places)) == significant_bits(count)
+
+  if places > 0 { zeros_add_no_bits(count, places - 1) }
+}
+
 proof fn zeros_follow_exponent(number: Number) {
   claim if number.exact() != 0 {
     trailing_zeros(number.exact()) == number.exponent + max_exponent
