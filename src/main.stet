@@ -91,6 +91,15 @@ fn check(files: [cli.FileOrDash], policy: Policy) -> u8 {
 }
 
 fn check_file(file: cli.FileOrDash, policy: Policy) -> u8 {
+  // A file passes just when it was read and no flaw was found.
+  claim if succeeds {
+    (result == 0) == (last Document.parse returned parsed and parsed.flaws.is_empty())
+  }
+
+  claim before Document.parse(given, _) {
+    last read_contents(file) returned found and found == given
+  }
+
   contents = read_contents(file) catch e {
     complain("{e.unquoted()}")
     return exit_trouble
@@ -171,6 +180,16 @@ fn compare(first: cli.FileOrDash, second: cli.FileOrDash, policy: Policy, option
 fn run(options: Options) -> u8 {
   // Every command settles duplicates by the policy that I chose.
   claim before Document.parse(_, used) { used == options.duplicates }
+
+  // The command gets the files and flags that I gave, and its exit code is passed on.
+  claim if succeeds {
+    match options.command {
+      :check(files) => last check(files, _) returned code and code == result
+      :rewrite(file, how) => last rewrite(file, _, how) returned code and code == result
+      :compare(first, second, how) =>
+        last compare(first, second, _, how) returned code and code == result
+    }
+  }
 
   // Output only goes through calls that fail if it's lost.
   claim never uses Console except [io.with_stdout, io.save_or_print]
