@@ -381,6 +381,26 @@ test "a misdescribed file is judged and rewritten as the model says" (
   expect_round_trip(parsed)
 }
 
+test "comments anywhere are kept in order, and spacing changes nothing" (
+  sample: Sample,
+  remarks: List<List<u8>?>,
+) {
+  space = each(" ", " \t ")
+  ending = each("\n", " \r\n\r\n")
+  var input = List<u8>(), comments = List<u8>()
+  for index, line in sample.file().text().lines() {
+    input.append(concat([space, line.replace(" ", space), ending]))
+    some(some(remark)) = remarks.get(index) else continue
+    comment = concat(["%", remark.replace("\n", ""), "."])
+    input.append(concat([space, comment, ending]))
+    comments.append(concat([comment, "\n"]))
+  }
+
+  plain = expected_output(sample.grid(:last, false) else panic("`last` refuses nothing"))
+  (first_line, some(body)) = plain.cut('\n') else panic("a file has a size line")
+  expect written(Document.parse(input, :last)) == concat([first_line, "\n", comments, body])
+}
+
 test "any two files that are joined are refused at the join" (
   first: Sample,
   second: Sample,

@@ -64,3 +64,25 @@ test "an empty matrix keeps its size" {
   expect rewritten("coordinate pattern general; 3 2 0") == "coordinate pattern general; 3 2 0"
   expect rewritten("array real general; 0 4") == "coordinate integer general; 0 4 0"
 }
+
+test "a file in the aligned columns that libraries write" {
+  lines = """
+    coordinate real general
+    %=========================
+    %
+    % | M  N  L | <--- rows, columns, entries
+      5  5  8
+        1     1   1.000e+00
+        2     2   1.050e+01
+        3     3   1.500e-02
+        1     4   6.000e+00
+        4     2   2.505e+02
+        4     4  -2.800e+02
+        4     5   3.332e+01
+        5     5   1.200e+01
+    """
+  expect rewritten(lines)
+    == "coordinate real general; %=========================; %; "
+      + "% | M  N  L | <--- rows, columns, entries; 5 5 8; "
+      + "1 1 1; 2 2 10.5; 4 2 250.5; 3 3 0.015; 1 4 6; 4 4 -280; 4 5 33.32; 5 5 12"
+}
