@@ -76,3 +76,8 @@ test "a second file's size line isn't taken for an entry" {
   expect entries("coordinate real general; 3 3 1; 1 1 5; {second}")
     == "line 4: a second matrix begins here"
 }
+
+test "a comment that only starts like a banner isn't one" {
+  comment = each("%%MatrixMarket.", "%%MatrixMarket matrix ends right here")
+  expect entries("coordinate real general; 3 3 1; 1 1 5; {comment}") == "(1, 1)=5"
+}
