@@ -25,5 +25,5 @@
 - If several symmetries fit, the order of choice is symmetric, skew-symmetric, Hermitian. The exception is an array of zeros, which is shortest as skew-symmetric.
 - A header that's true but wider than it need be, such as general for a symmetric matrix, isn't a mistake.
 - Comments are kept in order, without the spaces around them, and are all written after the banner. Blank lines, CR LF, a byte-order mark and any case in the banner are accepted.
-- A file holds one matrix. Another banner is refused below the size line, even with `--repair`, and is a comment above it.
+- A file holds one matrix. Another banner, which is a line that starts with `%%MatrixMarket matrix` and a format, is refused below the size line, even with `--repair`, and is a comment above it.
 - `-o` replaces its file all at once, and refuses to name the input, even one that's redirected to standard input.

@@ -392,6 +392,13 @@ test "comments anywhere are kept in order, and spacing changes nothing" (
     input.append(concat([space, line.replace(" ", space), ending]))
     some(some(remark)) = remarks.get(index) else continue
     comment = concat(["%", remark.replace("\n", ""), "."])
+
+    // NOTES.md says that this is a banner, and the next test has those.
+    lowered = comment.utf8_lossy().lower_ascii()
+    if lowered.words().list() is ["%%matrixmarket", "matrix", "coordinate" | "array", ..] {
+      continue
+    }
+
     input.append(concat([space, comment, ending]))
     comments.append(concat([comment, "\n"]))
   }

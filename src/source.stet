@@ -19,7 +19,6 @@ pub type Source {
 pub data Line { number: Int, words: List<Str> }
 
 const byte_order_mark: [u8; 3] = [0xef, 0xbb, 0xbf]
-const banner_start = "%%MatrixMarket"
 
 pub type Words = List<List<u8>>
 
@@ -103,7 +102,7 @@ pub fn Source.next_line(edit self) -> Line? {
     raw = try @next_raw()
     if raw.starts_with("%") {
       // As a comment, a banner would hide that the next size line isn't an entry.
-      if @has_read_data and raw.first_items(banner_start.size).equals_no_case_ascii(banner_start) {
+      if @has_read_data and begins_matrix(raw) {
         fail Invalid { line: @line_number, reason: "a second matrix begins here" }
       }
 
@@ -115,6 +114,12 @@ pub fn Source.next_line(edit self) -> Line? {
     text = raw.utf8() else fail Invalid { line: @line_number, reason: "this isn't text" }
     return Line { number: @line_number, words: text.words().list() }
   }
+}
+
+// A banner counts here even if its field or symmetry is misspelled.
+fn begins_matrix(line: [u8]) -> Bool {
+  text = line.utf8_lossy().lower_ascii()
+  text.words().list() is ["%%matrixmarket", "matrix", "coordinate" | "array", ..]
 }
 
 pub fn Line.invalid(self, reason: Str) -> Invalid { Invalid { line: @number, reason } }
