@@ -7,6 +7,9 @@
 - **Is a pattern the same as a matrix of ones?** Taken as no, since libraries fill in a pattern's values in different ways.
 - **May the field change?** Taken as yes: it's the narrowest that holds every value. Complex values with no imaginary part become real, and whole numbers that fit in 64 bits become integer. So "faithful" is about values, and a bug that depends on the element type needs the original file.
 - **What about NaN, infinity and -0?** The first two aren't decimals, and are refused. -0 is the decimal 0, and is written as 0.
+- **Is a file whose last line has no line break damaged?** Taken as no, since hand-written files often end so. But then a file that's cut inside its last value, from `1.5e-10` to `1.5e-1`, passes as sound. The alternative is to make every such file need `--repair`.
+- **Should the limits on a sum be lower?** They're set well above what any library's values need, so a hostile file is still costly under `--duplicates sum`: about 4 ms or 100 KB of output for a short line, which can add up to minutes or gigabytes for a 1 MB file. A gap of 10,000 places would take a fortieth of the time, and only just spans quadruple precision.
+- **Should control codes in comments be removed?** Taken as no: `rewrite` copies a comment's bytes, even to a terminal. Reports and messages escape them.
 
 ## Rules that always hold
 1. A rewritten file holds my matrix exactly. No value is rounded, moved, lost or made up.
@@ -26,4 +29,4 @@
 - A header that's true but wider than it need be, such as general for a symmetric matrix, isn't a mistake.
 - Comments are kept in order, without the spaces around them, and are all written after the banner. Blank lines, CR LF, a byte-order mark and any case in the banner are accepted.
 - A file holds one matrix. Another banner, which is a line that starts with `%%MatrixMarket matrix` and a format, is refused below the size line, even with `--repair`, and is a comment above it.
-- `-o` replaces its file all at once, and refuses to name the input, even one that's redirected to standard input.
+- `-o` replaces its file all at once, and refuses to name the input, even one that's given by `< FILE`. It can't tell which file is behind a pipe or `<>`. If it's interrupted, a hidden temporary file stays beside the output until the next save.

@@ -10,7 +10,7 @@ Build it with `stet release -o out/mtx`.
 | `mtx rewrite FILE [-o OUT] [--drop-zeros]` | Writes the compact form, sorted by column and then row | 0 |
 | `mtx compare FIRST SECOND` | Compares sizes and values, and shows the first ten differences | 0 if they're the same, 1 if not |
 
-A file named `-` is standard input. A command that can't do its job exits with 2.
+A file named `-` is standard input, and can be named once. A command that can't do its job exits with 2, or with 141 if its output's reader goes away.
 
 ```console
 $ cat report.mtx
@@ -58,13 +58,14 @@ Each of these is reported. Where one leaves the matrix in doubt, `rewrite` and `
 | integer | a value has a point or an exponent | as real | no |
 | hermitian | the entries aren't complex | as symmetric | no |
 | a symmetry | the upper triangle is listed, or both are and they agree | with each pair counted once | no |
+| skew-symmetric | zeros are listed on the diagonal | with those as stored zeros | no |
 | a symmetry | both triangles are used, and some mirrors are missing | with those filled in | yes |
 | a symmetry | the diagonal rules it out | with mirrors, and the diagonal as listed | yes |
 | a symmetry | a listed pair disagrees, or the matrix isn't square | as general, with no mirrors | yes |
 | a number of entries | there are more or fewer | as listed | yes |
 | a field or a format | the lines have another's form | as that other | yes |
 
-Anything else is refused with its line number, such as an index outside the matrix, an array with the wrong number of values, or a NaN.
+Anything else is refused with its line number, such as an index outside the matrix, an array with the wrong number of values, a NaN, or a second matrix in the same file.
 
 The matrix is held in memory, at about 300 bytes an entry. Rewriting 15 million entries (580 MB) took 16 seconds.
 
@@ -79,13 +80,13 @@ These hold for every input. `stet prove --list-claims` shows the claims themselv
 
 **Reading a file**
 - If a file is read, its banner and size are the ones written, and each line of data becomes one entry, inside the matrix, with that line's position and exact value. An array's values fill the whole matrix or its listed triangle, in column order.
-- Settling duplicates loses no position and adds none. `sum` leaves the exact total, `first` and `last` leave that entry's value, and `reject` and `equal` change no value.
+- Settling duplicates loses no position and adds none. `sum` leaves the exact total, except in a pattern, `first` and `last` leave that entry's value, and `reject` and `equal` change no value.
 - `reject` refuses just the files that have duplicates, and `equal` just those whose duplicates differ. `sum` refuses only where adding a value to the running total passes a limit in NOTES.md. `first` and `last` refuse nothing.
 - The matrix stores just the settled entries, their missing mirrors and a skew-symmetric array's zero diagonal. No mirrors are added if a listed pair disagrees, or if the matrix isn't square.
 - A file is in doubt just when it has a mistake that the table above says needs `--repair`. So one that isn't has the format, the count and the symmetry that its header declares.
 
 **Symmetry and the compact form**
-- The symmetry that's detected holds at every position, and a matrix is called general only if it has no other.
+- The symmetry that's detected holds at every position, and a matrix is called general only if it has no other. The pairs that are picked to show that rule out every symmetry.
 - Symmetric storage is chosen only when every mirrored pair agrees, and always when it's faithful. Expanding the chosen triangle gives back exactly the stored entries, zeros included.
 - The array format is chosen just for a matrix with no gaps that isn't empty or a pattern. The field is the narrowest that holds every value, so it's integer only if all are whole numbers that fit in 64 bits.
 - The form and the listed positions don't depend on the order in which the entries were stored.
@@ -94,13 +95,14 @@ These hold for every input. `stet prove --list-claims` shows the claims themselv
 - After its banner and comments, the output has a true size line, and then one line for each stored entry in the chosen triangle, sorted, and nothing else. Each line spells its entry's exact value, and gives its position or, in an array, stands in its place.
 
 **The commands**
-- Every command settles duplicates by the chosen policy. Without `--repair`, `rewrite` and `compare` don't use a file that's in doubt.
+- Every command gets the files and flags that were given, and settles duplicates by the chosen policy. Without `--repair`, `rewrite` and `compare` don't use a file that's in doubt.
+- `check` passes a file just when it was read and no mistake was found. Combining several files' exit codes is only tested.
 - A `rewrite` that succeeds has written the matrix that it loaded, once. That loses its stored zeros just with `--drop-zeros`, which changes no value.
 - Once it has loaded both files, `compare` exits with 0 just when their sizes and all their values match, and both or neither are patterns.
 
 ### Where the proofs stop
 - They're about calls that return. They don't rule out a panic or bound time or memory. Indexes and overflow are checked at run time.
-- They begin with the options once parsed and the file's bytes once read, and end with the bytes that the writer passes to its `send` function.
+- They begin with the options once parsed and the file's bytes once read, and end with the bytes that the writer passes to its `send` function, and the exit code that `run` gives to `main`.
 - They don't say that a well-formed file's lines are accepted, only what they mean if they are. So that a whole rewritten file can be read again is only tested.
 - They rest on this project's own definitions of a number's spelling, a file's lines (src/source.stet and src/file_body.stet) and the symmetries (src/symmetry.stet). Where a definition calls the code, as for a mirror's value or a gap's, that code has its own claim. The definitions haven't been compared with another Matrix Market reader.
 
