@@ -56,9 +56,6 @@ pub fn Document.parse(contents: [u8], policy: Policy) -> Document {
   var entries =
     duplicates.merge(listed.entries, if is_pattern and policy is :sum { :first } else { policy })
   prove every position, _ in entries { shape.contains(position) }
-  prove if is_pattern {
-    every entry in listed.entries { entry.value.is_one() }
-  }
 
   listed_count = listed.entries.size
   duplicate_count = listed_count - entries.size
@@ -72,7 +69,6 @@ pub fn Document.parse(contents: [u8], policy: Policy) -> Document {
     mirrors.expand(edit entries, actual.symmetry)
   }
 
-  prove every position, _ in entries { shape.contains(position) }
   prove if is_pattern {
     every _, stored in entries { stored.is_one() }
   }

@@ -81,7 +81,6 @@ proof fn first_line_and_rest(text: [u8]) {
   spec rest = lines_of(text.cut('\n').1 else [])
   claim lines_of(text) == if first.size > 0 { [first] + rest } else { rest }
 
-  prove lines_of([]).size == 0
   if text.cut('\n').1 is some(after) {
     prove text.parts('\n') == [text.cut('\n').0] + after.parts('\n')
   }

@@ -51,7 +51,6 @@ proof fn pair_before(first: Int, second: Int, rest: [u8]) {
       and words_on(pair + " " + rest + "\n") == words + rest.word_list()
   }
 
-  int_is_word(second)
   if is_data(rest) { word_before(words[0], words[1] + " " + rest) }
 }
 
@@ -113,6 +112,5 @@ proof fn body_is_data(text: [u8]) {
 
   lines = lines_of(text)
   prove lines.size > 0 and lines[0].starts_with("%")
-  prove lines == [lines[0]] + lines[1..]
   prove data_in(lines) == data_in(lines[1..])
 }
