@@ -1,15 +1,7 @@
 # Notes
 
 ## Open questions about the spec
-- **Are an array file's zeros "explicitly stored"?** Taken as yes: an array stores every position, even the implied diagonal of a skew-symmetric one. So an array stays an array unless zeros are dropped from it, and a coordinate file becomes one only if it stores every position.
-- **Does a stored zero agree with a mirror that isn't stored?** In value it does, so the matrix is reported as symmetric. But symmetric storage would add or lose a stored zero, so it's written as general until zeros are dropped. The same goes for zeros on the diagonal of a sparse skew-symmetric matrix.
-- **If a symmetric file lists both halves of a pair, are they duplicates?** Taken as no: a mirror entry is implied only where the file doesn't list it. Halves that agree count once, under any policy, where some libraries would add them up. Halves that disagree show that the header is wrong.
-- **Is a pattern the same as a matrix of ones?** Taken as no, since libraries fill in a pattern's values in different ways.
-- **May the field change?** Taken as yes: it's the narrowest that holds every value. Complex values with no imaginary part become real, and whole numbers that fit in 64 bits become integer. So "faithful" is about values, and a bug that depends on the element type needs the original file.
-- **What about NaN, infinity and -0?** The first two aren't decimals, and are refused. -0 is the decimal 0, and is written as 0.
-- **Is a file whose last line has no line break damaged?** Taken as no, since hand-written files often end so. But then a file that's cut inside its last value, from `1.5e-10` to `1.5e-1`, passes as sound. The alternative is to make every such file need `--repair`.
-- **Should the limits on a sum be lower?** They're set well above what any library's values need, so a hostile file is still costly under `--duplicates sum`: about 4 ms or 100 KB of output for a short line, which can add up to minutes or gigabytes for a 1 MB file. A gap of 10,000 places would take a fortieth of the time, and only just spans quadruple precision.
-- **Should control codes in comments be removed?** Taken as no: `rewrite` copies a comment's bytes, even to a terminal. Reports and messages escape them.
+None.
 
 ## Rules that always hold
 1. A rewritten file holds my matrix exactly. No value is rounded, moved, lost or made up.
@@ -19,8 +11,19 @@
 5. Two files are called the same just when they have the same size and the same value at every position.
 6. Nothing is guessed for me. Duplicates are settled only by the policy that I chose, and a header that leaves the matrix in doubt is overruled only if I ask.
 7. The output is sorted, and apart from comments it depends only on the entries stored, and not on how the input listed them.
+8. A difference beyond my tolerance is never passed or left uncounted, one within it is never blamed, and the worst is shown first.
+9. Swapping the two files, or storing a matrix another way, changes neither the counts nor the positions listed.
+10. "Same matrix", the `symmetry:` line and whatever `rewrite` writes stay exact, whatever the tolerance.
 
 ## Other rules
+- An array stores every position, even the implied diagonal of a skew-symmetric one. So an array stays an array unless zeros are dropped from it, and a coordinate file becomes one only if it stores every position.
+- A stored zero agrees in value with a mirror that isn't stored, so the matrix is reported as symmetric. But symmetric storage would add or lose a stored zero, so it's written as general until zeros are dropped. The same goes for zeros on the diagonal of a sparse skew-symmetric matrix.
+- If a symmetric file lists both halves of a pair, they aren't duplicates. Halves that agree count once, under any policy, and halves that disagree show that the header is wrong.
+- A pattern isn't the same as a matrix of ones.
+- The field that's written is the narrowest that holds every value. Complex values with no imaginary part become real, and whole numbers that fit in 64 bits become integer.
+- NaN and infinity aren't decimals, and are refused. -0 is the decimal 0, and is written as 0.
+- A file's last line needs no line break.
+- `rewrite` copies a comment's bytes, even control codes and even to a terminal. Reports and messages escape them.
 - These limits aren't in the spec. The exponent of a number's last nonzero digit has to be within 10^18 of zero, even in a sum, and an exponent as written has to fit in 64 bits. `--duplicates sum` refuses to add two nonzero values whose last digits are more than 100,000 places apart, or whose total has more than about 300,000 significant digits (a million bits), since short lines could otherwise ask for a number with billions. It adds in the file's order, which can decide whether it meets a limit, but never changes a total.
 - "Most compact" means the fewest numbers listed. A real value is written in the shorter of plain and scientific notation, and an integer always in full.
 - With `--drop-zeros` the output lists no zeros, even if an array with them would be shorter.
@@ -30,3 +33,6 @@
 - Comments are kept in order, without the spaces around them, and are all written after the banner. Blank lines, CR LF, a byte-order mark and any case in the banner are accepted.
 - A file holds one matrix. Another banner, which is a line that starts with `%%MatrixMarket matrix` and a format, is refused below the size line, even with `--repair`, and is a comment above it.
 - `-o` replaces its file all at once, and refuses to name the input, even one that's given by `< FILE`. It can't tell which file is behind a pipe or `<>`. If it's interrupted, a hidden temporary file stays beside the output until the next save.
+- A tolerance is spelled as a value in a file is, with the same limit on its exponent, so -0 is allowed. The limits on a sum don't apply to a difference.
+- Under a tolerance, the counts of what differs and of what's beyond it group their thousands by commas. The number in `and 1234 more` never does.
+- A diagonal position is its own mirror, so it's off by twice its value under skew symmetry, and by twice its imaginary part under Hermitian symmetry.

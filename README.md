@@ -67,6 +67,8 @@ Each of these is reported. Where one leaves the matrix in doubt, `rewrite` and `
 
 Anything else is refused with its line number, such as an index outside the matrix, an array with the wrong number of values, a NaN, or a second matrix in the same file.
 
+A file that's cut inside its last value, as from `1.5e-10` to `1.5e-1`, can't be told from a sound one.
+
 The matrix is held in memory, at about 300 bytes an entry. Rewriting 15 million entries (580 MB) took 16 seconds.
 
 ## What's proved, and what's tested
