@@ -3,6 +3,7 @@ part proofs/arithmetic, proofs/digits, proofs/printing
 
 import big { Integer, power }
 import system
+import ./huge { Huge }
 import ./spelling { Spelling, are_digits, has_one_spelling, is_suffix, letter_size, sign_size }
 
 const max_exponent = 1_000_000_000_000_000_000
@@ -52,6 +53,31 @@ spec fn Number.in_units(self, unit: Int) -> Int {
 pub spec fn Number.exact(self) -> Int {
   opaque
   @in_units(-max_exponent)
+}
+
+// The number 1 on that scale.
+pub spec fn exact_one() -> Int {
+  opaque
+  power(10, max_exponent)
+}
+
+// Returns the number on that scale, for arithmetic that has no limits.
+pub fn Number.to_huge(self) -> Huge {
+  claim result.value() == @exact()
+
+  Huge.new(@coefficient, @exponent + max_exponent)
+}
+
+pub fn Number.is_negative(self) -> Bool {
+  claim result == (@exact() < 0)
+
+  @coefficient.negative
+}
+
+pub fn Number.is_below(self, other: Number) -> Bool {
+  claim result == (@exact() < other.exact())
+
+  @to_huge().compare(other.to_huge()) < 0
 }
 
 // Two numbers are `==` just when they have the same value.

@@ -1,6 +1,7 @@
 // Builds the values and matrices that the tests use.
 import ./matrix { Matrix, Position, Shape }
 import ./number { Number }
+import ./tolerance { Tolerance }
 import ./value { Value }
 
 pub fn at(row: Int, column: Int) -> Position { Position { row, column } }
@@ -9,6 +10,10 @@ pub fn at(row: Int, column: Int) -> Position { Position { row, column } }
 pub fn value_of(text: Str) -> Value {
   (real, imaginary) = text.cut(' ')
   Value { real: Number.parse(real), imaginary: Number.parse(imaginary else "0") }
+}
+
+pub fn tolerance_of(relative: Str, absolute: Str) -> Tolerance {
+  Tolerance { relative: Number.parse(relative), absolute: Number.parse(absolute) }
 }
 
 // Returns a matrix of three rows that stores these rows, columns and values.

@@ -1,4 +1,5 @@
 // The value of a matrix entry. Real and integer values are those whose imaginary part is zero.
+import ./huge { Huge }
 import ./number { Number, can_add }
 
 pub data Value { real: Number, imaginary: Number }
@@ -10,6 +11,12 @@ pub spec fn Exact.zero() -> Exact { Exact { real: 0, imaginary: 0 } }
 
 pub spec fn Exact.can_add(self, other: Exact) -> Bool {
   can_add(@real, other.real) and can_add(@imaginary, other.imaginary)
+}
+
+pub spec fn Exact.squared_modulus(self) -> Int { @real * @real + @imaginary * @imaginary }
+
+pub spec fn Exact.squared_distance(self, other: Exact) -> Int {
+  Exact { real: @real - other.real, imaginary: @imaginary - other.imaginary }.squared_modulus()
 }
 
 pub spec fn Value.exact(self) -> Exact {
@@ -57,6 +64,20 @@ pub fn Value.plus(self, other: Value) -> Value? {
   }
 
   Value { real: try @real.plus(other.real), imaginary: try @imaginary.plus(other.imaginary) }
+}
+
+pub fn Value.squared_modulus(self) -> Huge {
+  claim result.value() == @exact().squared_modulus()
+
+  @real.to_huge().squared().plus(@imaginary.to_huge().squared())
+}
+
+pub fn Value.squared_distance(self, other: Value) -> Huge {
+  claim result.value() == @exact().squared_distance(other.exact())
+
+  real = @real.to_huge().minus(other.real.to_huge())
+  imaginary = @imaginary.to_huge().minus(other.imaginary.to_huge())
+  real.squared().plus(imaginary.squared())
 }
 
 // This is the form for messages, such as 1.5-2i.

@@ -1,0 +1,34 @@
+// Tells round-off from real differences. Lengths are compared by their squares, which are exact
+// where a complex value's modulus wouldn't be.
+import ./number { Number, exact_one }
+import ./value { Exact, Value }
+
+pub type Relative = Number
+  where not it.is_negative() and it.is_below(Number.one()), "has to be at least 0 and less than 1"
+
+pub type Absolute = Number where not it.is_negative(), "can't be negative"
+
+pub data Tolerance { relative: Relative, absolute: Absolute }
+
+// This is |x - y| <= max(R|x|, R|y|, A). A product of exact values is on a finer scale than one
+// alone, so the other side is multiplied by 1 to match.
+pub spec fn is_within(tolerance: Tolerance, x: Exact, y: Exact) -> Bool {
+  r = tolerance.relative.exact()
+  a = tolerance.absolute.exact()
+  distance = x.squared_distance(y)
+  distance * (exact_one() * exact_one()) <= r * r * x.squared_modulus()
+    or distance * (exact_one() * exact_one()) <= r * r * y.squared_modulus()
+    or distance <= a * a
+}
+
+pub fn Tolerance.allows(self, x: Value, y: Value) -> Bool {
+  claim result == is_within(self, x.exact(), y.exact())
+
+  distance = x.squared_distance(y)
+  if distance.compare(@absolute.to_huge().squared()) <= 0 { return true }
+
+  scaled = distance.times(Number.one().to_huge().squared())
+  factor = @relative.to_huge().squared()
+  scaled.compare(factor.times(x.squared_modulus())) <= 0
+    or scaled.compare(factor.times(y.squared_modulus())) <= 0
+}
