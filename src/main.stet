@@ -5,8 +5,11 @@ import system { Stdin }
 import ./document { Document }
 import ./duplicates { Policy }
 import ./matrix { Matrix, is_same_matrix }
+import ./number { Number }
 import ./report
 import ./source { Invalid, are_comments }
+import ./tally { are_close }
+import ./tolerance { Absolute, Relative, Tolerance }
 import ./writer
 
 // Checks Matrix Market files, and rewrites them in their most compact faithful form.
@@ -20,8 +23,8 @@ type Command =
   | check(files: Files)
   // write a file sorted, in its most compact form
   | rewrite(file: cli.FileOrDash, Rewrite)
-  // tell whether two files hold the same matrix
-  | compare(first: cli.FileOrDash, second: cli.FileOrDash, Compare)
+  // tell whether two files hold the same matrix, or close ones by --rel-tol and --abs-tol
+  | compare(first: cli.FileOrDash, second: cli.FileOrDash, Compare, Tolerances)
 
 type Files = List<cli.FileOrDash> where it.size > 0
 
@@ -35,8 +38,19 @@ data Compare {
   repair: Bool,  // go by the entries, where a wrong header leaves the matrix in doubt
 }
 
+data Tolerances {
+  rel_tol: Relative?,  // take a difference of up to R times the larger value for round-off
+  abs_tol: Absolute?,  // take a difference of up to A for round-off
+}
+
 Options is cli.Cli { duplicates as "--duplicates", command as "COMMAND" }
 Rewrite is cli.Cli { out as "-o --out FILE" }
+Tolerances is cli.Cli { rel_tol as "--rel-tol R", abs_tol as "--abs-tol A" }
+
+fn Tolerances.chosen(self) -> Tolerance? {
+  if @rel_tol is none and @abs_tol is none { return none }
+  Tolerance { relative: @rel_tol else Number.zero(), absolute: @abs_tol else Number.zero() }
+}
 
 const exit_ok: u8 = 0
 const exit_no: u8 = 1  // The command did its job, and the answer is no.
@@ -155,14 +169,25 @@ fn write_out(file: Document, out: Path?) {
   io.save_or_print(out, add => { _ = writer.write(file.matrix, file.comments, add) })
 }
 
-fn compare(first: cli.FileOrDash, second: cli.FileOrDash, policy: Policy, options: Compare) -> u8 {
-  // It exits with 0 just when the two files hold the same matrix.
+fn compare(
+  first: cli.FileOrDash,
+  second: cli.FileOrDash,
+  policy: Policy,
+  options: Compare,
+  allowed: Tolerance?,
+) -> u8 {
+  // It exits with 0 just when the two files hold the same matrix, or ones within my tolerance.
   claim if succeeds {
     any load(one, _, _) returned a {
       any load(other, _, _) returned b {
         one == first
           and other == second
-          and result == if is_same_matrix(a.matrix, b.matrix) { 0 } else { 1 }
+          and result
+            == if is_same_matrix(a.matrix, b.matrix) or are_close(a.matrix, b.matrix, allowed) {
+              0
+            } else {
+              1
+            }
       }
     }
   }
@@ -173,6 +198,14 @@ fn compare(first: cli.FileOrDash, second: cli.FileOrDash, policy: Policy, option
   a = load(first, policy, options.repair)
   b = load(second, policy, options.repair)
   outcome = matrix.compare(a.matrix, b.matrix)
+  if allowed is some(limit)
+      and outcome is :different_values(positions)
+      and not a.matrix.is_pattern {
+    found = tally.between(a.matrix, b.matrix, positions, limit)
+    print_line(report.tolerant_comparison(found, a.matrix, b.matrix))
+    return if found.beyond.is_empty() { exit_ok } else { exit_no }
+  }
+
   print_line(report.comparison(outcome, a.matrix, b.matrix))
   if outcome is :same { exit_ok } else { exit_no }
 }
@@ -186,8 +219,8 @@ fn run(options: Options) -> u8 {
     match options.command {
       :check(files) => last check(files, _) returned code and code == result
       :rewrite(file, how) => last rewrite(file, _, how) returned code and code == result
-      :compare(first, second, how) =>
-        last compare(first, second, _, how) returned code and code == result
+      :compare(first, second, how, given) =>
+        last compare(first, second, _, how, given.chosen()) returned code and code == result
     }
   }
 
@@ -198,7 +231,7 @@ fn run(options: Options) -> u8 {
   match options.command {
     :check(files) => check(files, policy)
     :rewrite(file, how) => rewrite(file, policy, how)
-    :compare(first, second, how) => compare(first, second, policy, how)
+    :compare(first, second, how, given) => compare(first, second, policy, how, given.chosen())
   }
 }
 

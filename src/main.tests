@@ -248,3 +248,156 @@ test "a file can't send control codes to the terminal" with scenarios {
     expect printed.contains("isn't a decimal number") and not printed.contains("\u{1b}")
   })
 }
+
+test "compare passes differences that are within a tolerance" with scenarios {
+  with_tool(() => {
+    write_file("a.mtx", file_of("coordinate real symmetric; 2 2 2; 1 1 4; 2 1 0.1"))
+    write_file(
+      "b.mtx",
+      file_of("array real general; 2 2; 4.0; 0.10000000000000001; 1.0000000000000001D-01; -3e-17"),
+    )
+    expect run_command("compare a.mtx b.mtx --rel-tol 1D-15 --abs-tol 3e-17")
+      == CommandResult { stdout: "close matrices: 3 positions differ, 0 beyond tolerance\n" }
+  })
+}
+
+test "compare lists the ten worst of those beyond it" with scenarios {
+  expected = """
+    different matrices: 14 positions differ, 12 beyond tolerance
+      (3, 3): 9 versus 0
+      (2, 2): 4 versus -4
+      (1, 2): 3 versus 6
+      (3, 4): 0 versus 3
+      (4, 1): 2 versus 4
+      (2, 1): 100 versus 98.99
+      (3, 1): 1 versus 2
+      (4, 2): 6 versus 7
+      (1, 3): 7 versus 7.5
+      (2, 3): 8 versus 8.25
+      and 2 more
+
+    """
+  with_tool(() => {
+    write_file(
+      "a.mtx",
+      file_of(
+        "array real general; 4 4; 100; 100; 1; 2; 3; 4; 5; 6; 7; 8; 9; 10; 1000; 1e-9; 0; 12"
+      ),
+    )
+    write_file(
+      "b.mtx",
+      file_of(
+        "array real general; 4 4; 99; 98.99; 2; 4; 6; -4; 5; 7; 7.5; 8.25; 0; "
+          + "10.2; 1010; 2e-9; 3; 12"
+      ),
+    )
+    expect run_command("compare a.mtx b.mtx --rel-tol 0.01")
+      == CommandResult { exit_code: 1, stdout: expected }
+  })
+}
+
+test "compare measures a complex difference by its modulus" with scenarios {
+  expected = """
+    different matrices: 4 positions differ, 3 beyond tolerance
+      (1, 2): 1+1i versus 1.6+1i
+      (2, 1): 1+1i versus 1.4+1.4i
+      (2, 2): 1+1i versus 1.3+0.59999999999999999999i
+
+    """
+  with_tool(() => {
+    write_file(
+      "a.mtx",
+      file_of("coordinate complex general; 2 2 4; 1 1 1 1; 2 1 1 1; 1 2 1 1; 2 2 1 1"),
+    )
+    write_file(
+      "b.mtx",
+      file_of(
+        "coordinate complex general; 2 2 4; 1 1 1.3 1.4; 2 1 1.4 1.4; "
+          + "1 2 1.6 1; 2 2 1.3 0.59999999999999999999"
+      ),
+    )
+    expect run_command("compare a.mtx b.mtx --abs-tol 0.5")
+      == CommandResult { exit_code: 1, stdout: expected }
+  })
+}
+
+test "compare ranks exactly, however far apart the exponents are" with scenarios {
+  expected = """
+    different matrices: 4 positions differ, 2 beyond tolerance
+      (4, 1): 1e999999999999 versus -2e-999999999999
+      (2, 1): 1e999999999999 versus -1e-999999999999
+
+    """
+  with_tool(() => {
+    write_file(
+      "a.mtx",
+      file_of(
+        "array real general; 4 1; 1e999999999999; 1e999999999999; "
+          + "1e999999999999; 1e999999999999"
+      ),
+    )
+    write_file(
+      "b.mtx",
+      file_of("array real general; 4 1; 1e-999999999999; -1e-999999999999; 0; -2e-999999999999"),
+    )
+    expect run_command("compare a.mtx b.mtx --abs-tol 1e999999999999")
+      == CommandResult { exit_code: 1, stdout: expected }
+  })
+}
+
+test "a tolerance of 0 still counts and ranks" with scenarios {
+  option = "{each("--rel-tol", "--abs-tol")} {each("0", "-0.0")}"
+  with_tool(() => {
+    write_file("a", file_of("array real general; 2 1; 1; 1"))
+    expect run_command("compare a - {option}", input: file_of("array real general; 2 1; 2; 3"))
+      == different(
+        "2 positions differ, 2 beyond tolerance\n  (2, 1): 1 versus 3\n  (1, 1): 1 versus 2"
+      )
+    expect run_command("compare a - {option}", input: file_of("array real general; 2 1; 1; 3"))
+      == different("1 position differs, 1 beyond tolerance\n  (2, 1): 1 versus 3")
+  })
+}
+
+test "a tolerance leaves compare's other answers alone" with scenarios {
+  files = each(
+    "half full",
+    "half upper",
+    "half wide",
+    "half dot",
+    "dot half",
+    "dot dots",
+    "half short",
+    "half twice --duplicates equal",
+  )
+  with_tool(() => {
+    write_file("wide", file_of("coordinate real general; 3 4 0"))
+    write_file("dot", file_of("coordinate pattern general; 3 3 1; 2 1"))
+    write_file("dots", file_of("coordinate pattern symmetric; 3 3 1; 2 1"))
+    expect run_command("compare {files} --abs-tol 9") == run_command("compare {files}")
+  })
+}
+
+fn expect_refusal(command: Str, option: Str) {
+  refused = run_command(command)
+  expect refused.exit_code == 2 and refused.stdout == ""
+  expect refused.stderr.lines()[0].contains(option)
+}
+
+test "a bad tolerance is refused by name" with scenarios {
+  command = "compare half half"
+  with_tool(() => {
+    for option in ["--rel-tol", "--abs-tol"] {
+      for word in [
+        "-1", "-1e-999", "-.5", "nan", "inf", "-inf", "1%", "1e-9999999999999999999", "",
+      ] {
+        expect_refusal("{command} {option} {word}", option)
+      }
+
+      expect_refusal("rewrite half {option} 0", option)
+      expect_refusal("{option} 0 rewrite half", option)
+    }
+
+    for word in ["1", "10e-1", "1e12"] { expect_refusal("{command} --rel-tol {word}", "--rel-tol") }
+    expect run_command("{command} --rel-tol 0.{"9".repeat(30)} --abs-tol 1e12").exit_code == 0
+  })
+}

@@ -355,6 +355,15 @@ pub Number is Shown {
   }
 }
 
+// An option's value is spelled as in a file.
+pub Number is FromText {
+  misfit = "has to be a decimal number, such as 1e-12, with an exponent within 10^18"
+
+  fn read(text: Str) -> Number? {
+    Number.parse(text) catch _ { return none }
+  }
+}
+
 // In these three, the decimal point is `point` places to the right of the start of the digits.
 fn scientific_notation(digits: Str, point: Int) -> Text {
   proved require digits.size > 0 and are_digits(digits)

@@ -5,8 +5,7 @@ import ./document { Document }
 import ./matrix { Comparison, Matrix, Position }
 import ./source { Invalid }
 import ./symmetry { Symmetry }
-
-const max_differences_shown = 10
+import ./tally { Tally, max_shown }
 
 pub fn comparison(outcome: Comparison, a: Matrix, b: Matrix) -> Text {
   match outcome {
@@ -19,14 +18,29 @@ pub fn comparison(outcome: Comparison, a: Matrix, b: Matrix) -> Text {
 }
 
 fn differences(positions: [Position], a: Matrix, b: Matrix) -> Text {
-  var text =
-    "different matrices: {positions.size.with_noun("position differs", "positions differ")}"
-  shown = positions.first_items(max_differences_shown)
-  for position in shown {
-    text.add("\n  {position}: {a.value_at(position)} versus {b.value_at(position)}")
-  }
+  shown = positions.first_items(max_shown).map(position => values_at(a, b, position))
+  "different matrices: {positions_differ(positions.size)}{list("  ", shown, positions.size)}"
+}
 
-  if shown.size < positions.size { text.add("\n  and {positions.size - shown.size} more") }
+pub fn tolerant_comparison(found: Tally, a: Matrix, b: Matrix) -> Text {
+  answer = if found.beyond.is_empty() { "close" } else { "different" }
+  counts = "{positions_differ(found.differing.size)}, {beyond_tolerance(found)}"
+  shown = found.worst.map(position => values_at(a, b, position))
+  "{answer} matrices: {counts}{list("  ", shown, found.beyond.size)}"
+}
+
+fn positions_differ(count: Int) -> Text { count.with_noun("position differs", "positions differ") }
+fn beyond_tolerance(found: Tally) -> Text { "{found.beyond.size.with_commas()} beyond tolerance" }
+
+fn values_at(a: Matrix, b: Matrix, position: Position) -> Text {
+  "{position}: {a.value_at(position)} versus {b.value_at(position)}"
+}
+
+// Starts a new line for each item that's shown, and one for the rest of the total.
+fn list(indent: Str, shown: [Text], total: Int) -> Text {
+  var text = ""
+  for line in shown { text.add("\n{indent}{line}") }
+  if shown.size < total { text.add("\n{indent}and {total - shown.size} more") }
   text
 }
 
