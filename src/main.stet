@@ -19,8 +19,8 @@ data Options {
 }
 
 type Command =
-  // report mistakes in files, and their true symmetry
-  | check(files: Files)
+  // report mistakes in files, and their true symmetry, or the nearest by --rel-tol and --abs-tol
+  | check(files: Files, Tolerances)
   // write a file sorted, in its most compact form
   | rewrite(file: cli.FileOrDash, Rewrite)
   // tell whether two files hold the same matrix, or close ones by --rel-tol and --abs-tol
@@ -97,14 +97,14 @@ fn load(file: cli.FileOrDash, policy: Policy, may_repair: Bool) -> Document {
 }
 
 // Carries on past a bad file, and returns the worst exit code.
-fn check(files: [cli.FileOrDash], policy: Policy) -> u8 {
+fn check(files: [cli.FileOrDash], policy: Policy, allowed: Tolerance?) -> u8 {
   refuse_repeated_stdin(files)
   var worst = exit_ok
-  for file in files { worst = max(worst, check_file(file, policy)) }
+  for file in files { worst = max(worst, check_file(file, policy, allowed)) }
   worst
 }
 
-fn check_file(file: cli.FileOrDash, policy: Policy) -> u8 {
+fn check_file(file: cli.FileOrDash, policy: Policy, allowed: Tolerance?) -> u8 {
   // A file passes just when it was read and no flaw was found.
   claim if succeeds {
     (result == 0) == (last Document.parse returned parsed and parsed.flaws.is_empty())
@@ -125,7 +125,7 @@ fn check_file(file: cli.FileOrDash, policy: Policy) -> u8 {
   }
 
   code = if loaded.flaws.is_empty() { exit_ok } else { exit_no }
-  print_line(report.summary(file.text(), loaded))
+  print_line(report.summary(file.text(), loaded, allowed))
   code
 }
 
@@ -217,7 +217,7 @@ fn run(options: Options) -> u8 {
   // The command gets the files and flags that I gave, and its exit code is passed on.
   claim if succeeds {
     match options.command {
-      :check(files) => last check(files, _) returned code and code == result
+      :check(files, given) => last check(files, _, given.chosen()) returned code and code == result
       :rewrite(file, how) => last rewrite(file, _, how) returned code and code == result
       :compare(first, second, how, given) =>
         last compare(first, second, _, how, given.chosen()) returned code and code == result
@@ -229,7 +229,7 @@ fn run(options: Options) -> u8 {
 
   policy = options.duplicates
   match options.command {
-    :check(files) => check(files, policy)
+    :check(files, given) => check(files, policy, given.chosen())
     :rewrite(file, how) => rewrite(file, policy, how)
     :compare(first, second, how, given) => compare(first, second, policy, how, given.chosen())
   }

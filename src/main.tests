@@ -384,7 +384,7 @@ fn expect_refusal(command: Str, option: Str) {
 }
 
 test "a bad tolerance is refused by name" with scenarios {
-  command = "compare half half"
+  command = each("compare half half", "check half")
   with_tool(() => {
     for option in ["--rel-tol", "--abs-tol"] {
       for word in [
@@ -399,5 +399,149 @@ test "a bad tolerance is refused by name" with scenarios {
 
     for word in ["1", "10e-1", "1e12"] { expect_refusal("{command} --rel-tol {word}", "--rel-tol") }
     expect run_command("{command} --rel-tol 0.{"9".repeat(30)} --abs-tol 1e12").exit_code == 0
+  })
+}
+
+test "check lists the pairs that are beyond a tolerance" with scenarios {
+  expected = """
+    k.mtx: ok
+      header:        coordinate real general
+      size:          4 x 4
+      listed:        12 entries, 0 duplicates
+      expanded:      12 entries, 0 stored zeros
+      symmetry:      general, as (2, 1) is 0.1 but (1, 2) is 0.10000000000000001
+      nearest:       symmetric, 4 pairs differ, 2 beyond tolerance
+        (4, 3) is 0 but (3, 4) is 7
+        (3, 1) is 2 but (1, 3) is 2.5
+      compact form:  coordinate real general, 12 entries
+
+    """
+  with_tool(() => {
+    write_file(
+      "k.mtx",
+      file_of(
+        "coordinate real general; 4 4 12; 1 1 4; 2 1 0.1; "
+          + "1 2 0.10000000000000001; 3 1 2; 1 3 2.5; 2 2 4; 4 1 5e-16; 1 4 -6e-16; 3 2 -1; 2 3 -1; 3 4 7; 4 4 4"
+      ),
+    )
+    expect run_command("check k.mtx --rel-tol 1e-12 --abs-tol 1e-13")
+      == CommandResult { stdout: expected }
+  })
+}
+
+test "check finds the nearest symmetry of each square, general matrix of values" with scenarios {
+  expected = """
+    herm.mtx: ok
+      header:        coordinate complex general
+      size:          2 x 2
+      listed:        4 entries, 0 duplicates
+      expanded:      4 entries, 0 stored zeros
+      symmetry:      general, as (2, 1) is 1+2i but (1, 2) is 1-2.0000000000000004i
+      nearest:       hermitian, 2 pairs differ, 0 beyond tolerance
+      compact form:  array complex general, 4 entries
+    skew.mtx: ok
+      header:        coordinate real general
+      size:          4 x 4
+      listed:        10 entries, 0 duplicates
+      expanded:      10 entries, 0 stored zeros
+      symmetry:      general, as (2, 1) is 1 but (1, 2) is -1, while (2, 2) is 0.3
+      nearest:       skew-symmetric, 3 pairs differ, 2 beyond tolerance
+        (2, 2) is 0.3
+        (3, 2) and (2, 3) are both 0.25
+      compact form:  coordinate real general, 10 entries
+    sym.mtx: ok
+      header:        coordinate real symmetric
+      size:          2 x 2
+      listed:        2 entries, 0 duplicates
+      expanded:      3 entries, 0 stored zeros
+      symmetry:      symmetric
+      compact form:  coordinate real symmetric, 2 entries
+    pattern.mtx: ok
+      header:        coordinate pattern general
+      size:          2 x 2
+      listed:        1 entry, 0 duplicates
+      expanded:      1 entry, 0 stored zeros
+      symmetry:      general, as (2, 1) is 1 but (1, 2) is 0
+      compact form:  coordinate pattern general, 1 entry
+    wide.mtx: ok
+      header:        coordinate real general
+      size:          2 x 3
+      listed:        1 entry, 0 duplicates
+      expanded:      1 entry, 0 stored zeros
+      symmetry:      general, as it isn't square
+      compact form:  coordinate real general, 1 entry
+
+    """
+  with_tool(() => {
+    write_file(
+      "herm.mtx",
+      file_of(
+        "coordinate complex general; 2 2 4; 1 1 4 1e-17; 2 1 1 2; "
+          + "1 2 1 -2.0000000000000004; 2 2 3 0"
+      ),
+    )
+    write_file(
+      "skew.mtx",
+      file_of(
+        "coordinate real general; 4 4 10; 2 1 1; 1 2 -1; 3 1 2; 1 3 -2; 4 1 3; "
+          + "1 4 -3; 3 2 0.25; 2 3 0.25; 2 2 0.3; 4 4 5e-13"
+      ),
+    )
+    write_file("sym.mtx", file_of("coordinate real symmetric; 2 2 2; 1 1 0.5; 2 1 1"))
+    write_file("pattern.mtx", file_of("coordinate pattern general; 2 2 1; 2 1"))
+    write_file("wide.mtx", file_of("coordinate real general; 2 3 1; 2 1 0.5"))
+    expect run_command("check herm.mtx skew.mtx sym.mtx pattern.mtx wide.mtx --abs-tol 1e-12")
+      == CommandResult { stdout: expected }
+  })
+}
+
+test "a tolerance doesn't excuse a wrong header" with scenarios {
+  expected = """
+    claimed.mtx: misdescribed, and needs --repair
+      problem:       the header says symmetric, but line 5 lists (1, 2), which isn't below the diagonal
+      problem:       the header says symmetric, but (2, 1) disagrees with (1, 2)
+      header:        coordinate real symmetric
+      size:          2 x 2
+      listed:        3 entries, 0 duplicates
+      expanded:      3 entries, 0 stored zeros
+      symmetry:      general, as (2, 1) is 0.3 but (1, 2) is 0.30000000000000004
+      nearest:       symmetric, 1 pair differs, 0 beyond tolerance
+      compact form:  coordinate real general, 3 entries
+
+    """
+  with_tool(() => {
+    write_file(
+      "claimed.mtx",
+      file_of("coordinate real symmetric; 2 2 3; 1 1 4; 2 1 0.3; 1 2 0.30000000000000004"),
+    )
+    expect run_command("check claimed.mtx --rel-tol 1e-15")
+      == CommandResult { exit_code: 1, stdout: expected }
+  })
+}
+
+test "a tie for the nearest symmetry goes to the plainer one" with scenarios {
+  (lines, expected) = each(
+    ("real general; 2 2 1; 1 2 5", "symmetric, 1 pair differs, 1 beyond"),
+    ("complex general; 2 2 2; 2 1 0 5; 1 2 0 -5.1", "skew-symmetric, 1 pair differs, 0 beyond"),
+  )
+  with_tool(() => {
+    expect run_command("check - --abs-tol 1", input: file_of("coordinate {lines}")).stdout
+      .contains("\n  nearest:       {expected} tolerance\n")
+  })
+}
+
+test "both counts group their thousands, and ten are shown" with scenarios {
+  var lines = "coordinate real general; 1235 1235 1234"
+  for row in 2..=1235 { lines.add("; {row} 1 {row}") }
+  with_tool(() => {
+    write_file("long", file_of(lines))
+    checked = run_command("check long --abs-tol 5").stdout
+    expect checked.contains(" 1,234 pairs differ, 1,230 beyond tolerance\n    (1235, 1) is 1235 ")
+    expect checked.contains(" but (1, 1226) is 0\n    and 1220 more\n  compact form:")
+
+    write_file("empty", file_of("coordinate real general; 1235 1235 0"))
+    compared = run_command("compare long empty --abs-tol 5").stdout
+    expect compared.contains(": 1,234 positions differ, 1,230 beyond tolerance\n")
+    expect compared.ends_with("\n  (1226, 1): 1226 versus 0\n  and 1220 more\n")
   })
 }

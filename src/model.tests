@@ -456,6 +456,6 @@ test "a damaged file is refused, or else is described and rewritten faithfully" 
   }
 
   file = Document.parse(input, policy) catch _ { return }
-  expect report.summary("a", file).starts_with("a: ok\n") == file.flaws.is_empty()
+  expect report.summary("a", file, none).starts_with("a: ok\n") == file.flaws.is_empty()
   expect_round_trip(file)
 }

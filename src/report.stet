@@ -6,6 +6,7 @@ import ./matrix { Comparison, Matrix, Position }
 import ./source { Invalid }
 import ./symmetry { Symmetry }
 import ./tally { Tally, max_shown }
+import ./tolerance { Tolerance }
 
 pub fn comparison(outcome: Comparison, a: Matrix, b: Matrix) -> Text {
   match outcome {
@@ -48,7 +49,7 @@ pub fn unreadable(name: Str, mistake: Invalid) -> Text {
   replace_control_chars("{name}: can't be read: {mistake}")
 }
 
-pub fn summary(name: Str, take file: Document) -> Text {
+pub fn summary(name: Str, take file: Document, allowed: Tolerance?) -> Text {
   var lines: List<Text> = ["{replace_control_chars(name)}: {verdict(file)}"]
   for found in file.flaws { lines.push(item("problem", "{found}")) }
 
@@ -68,6 +69,10 @@ pub fn summary(name: Str, take file: Document) -> Text {
     )
   )
   lines.push(item("symmetry", true_symmetry(file.matrix)))
+  if allowed is some(limit) and nearest_symmetry(file.matrix, limit) is some(detail) {
+    lines.push(item("nearest", detail))
+  }
+
   lines.push(item("compact form", compact_form(file.matrix)))
   if zeros > 0 {
     file.matrix.drop_zeros()
@@ -93,6 +98,17 @@ fn true_symmetry(a: Matrix) -> Text {
 
   pairs = symmetry.counterexamples(a).map(position => pair_at(a, position))
   "general, as {pairs.join(", while ")}"
+}
+
+fn nearest_symmetry(a: Matrix, allowed: Tolerance) -> Text? {
+  if a.is_pattern or a.shape.rows != a.shape.columns or Symmetry.detect(a) is not :general {
+    return none
+  }
+
+  (kind, found) = tally.nearest(a, allowed)
+  differ = found.differing.size.with_noun("pair differs", "pairs differ")
+  shown = found.worst.map(position => pair_at(a, position))
+  "{kind.word}, {differ}, {beyond_tolerance(found)}{list("    ", shown, found.beyond.size)}"
 }
 
 fn pair_at(a: Matrix, here: Position) -> Text {

@@ -70,7 +70,7 @@ pub fn Symmetry.holds_for(self, a: Matrix) -> Bool {
 }
 
 // A real symmetric matrix is Hermitian too, so the plainest symmetry comes first.
-const mirrored_kinds = [Symmetry.symmetric, Symmetry.skew, Symmetry.hermitian]
+pub const mirrored_kinds = [Symmetry.symmetric, Symmetry.skew, Symmetry.hermitian]
 
 pub fn Symmetry.detect(a: Matrix) -> Symmetry {
   claim has_symmetry(a, result)
@@ -98,6 +98,17 @@ pub fn counterexamples(a: Matrix) -> List<Position> {
   }
 
   breaches
+}
+
+// Returns the lower position of each pair that disagrees.
+pub fn Symmetry.differing_pairs(self, a: Matrix) -> List<Position> {
+  stored = a.entries.keys()
+  gaps = stored
+    .filter(position => position.row < position.column)
+    .map(position => Symmetry.symmetric.mirror(position))
+    .filter(position => not a.entries.has(position))
+  lower = stored.filter(position => position.row >= position.column) + gaps
+  in_column_order(lower.filter(position => not @holds_at(a, position)))
 }
 
 // Returns the first stored entry, in column order, that disagrees with its mirror.

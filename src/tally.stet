@@ -1,6 +1,8 @@
 // Counts the differences that are beyond a tolerance, and finds the worst of them.
 import ./matrix { Matrix, Position }
 import ./ranking { Difference }
+import ./symmetry { Symmetry, mirrored_kinds }
+import ./value { Value }
 import ./tolerance { Tolerance, is_within }
 
 pub const max_shown = 10
@@ -34,6 +36,30 @@ pub fn between(
   })
 
   Tally { differing, beyond, worst: worst_positions(differences) }
+}
+
+// Judges the pairs of a square matrix under one symmetry.
+fn under(kind: Symmetry, a: Matrix, tolerance: Tolerance) -> Tally {
+  differing = kind.differing_pairs(a)
+  beyond = differing.filter(
+    position => not tolerance.allows(a.value_at(position), implied_at(kind, a, position))
+  )
+  differences = beyond.map(position => Difference {
+    position,
+    squared_distance: a.value_at(position).squared_distance(implied_at(kind, a, position)),
+  })
+
+  Tally { differing, beyond, worst: worst_positions(differences) }
+}
+
+fn implied_at(kind: Symmetry, a: Matrix, position: Position) -> Value {
+  kind.mirror_value(a.value_at(kind.mirror(position)))
+}
+
+// Returns the first symmetry that has the fewest pairs beyond the tolerance.
+pub fn nearest(a: Matrix, tolerance: Tolerance) -> (Symmetry, Tally) {
+  tallies = mirrored_kinds.map(kind => (kind, under(kind, a, tolerance)))
+  tallies.min_by(((_, found)) => found.beyond.size) else panic("there are three symmetries")
 }
 
 fn worst_positions(differences: [Difference]) -> List<Position> {
