@@ -80,15 +80,18 @@ fn sign_of_sum(take terms: List<Term>) -> Int {
 
   loop {
     terms.retain(term => not term.coefficient.is_zero())
-    terms.sort_by(term => term.place_above())
-    largest = terms.pop() else return 0
-    next = terms.pop() else return largest.coefficient.sign()
+    largest = remove_largest(edit terms) else return 0
+    next = remove_largest(edit terms) else return largest.coefficient.sign()
     if largest.place_below() >= next.place_above() + terms.size {
       return largest.coefficient.sign()
     }
 
     terms.push(largest.plus(next))
   }
+}
+
+fn remove_largest(edit terms: List<Term>) -> Term? {
+  terms.swap_remove(try terms.find_max_by(term => term.place_above()))
 }
 
 spec fn magnitude(n: Int) -> Int {

@@ -70,7 +70,7 @@ pub fn Symmetry.holds_for(self, a: Matrix) -> Bool {
 }
 
 // A real symmetric matrix is Hermitian too, so the plainest symmetry comes first.
-pub const mirrored_kinds = [Symmetry.symmetric, Symmetry.skew, Symmetry.hermitian]
+const mirrored_kinds = [Symmetry.symmetric, Symmetry.skew, Symmetry.hermitian]
 
 pub fn Symmetry.detect(a: Matrix) -> Symmetry {
   claim has_symmetry(a, result)
@@ -100,15 +100,13 @@ pub fn counterexamples(a: Matrix) -> List<Position> {
   breaches
 }
 
-// Returns the lower position of each pair that disagrees.
-pub fn Symmetry.differing_pairs(self, a: Matrix) -> List<Position> {
+// Returns the lower position of each pair that has a stored entry.
+pub fn stored_pairs(a: Matrix) -> List<Position> {
   stored = a.entries.keys()
   gaps = stored
-    .filter(position => position.row < position.column)
     .map(position => Symmetry.symmetric.mirror(position))
-    .filter(position => not a.entries.has(position))
-  lower = stored.filter(position => position.row >= position.column) + gaps
-  in_column_order(lower.filter(position => not @holds_at(a, position)))
+    .filter(position => position.row > position.column and not a.entries.has(position))
+  stored.filter(position => position.row >= position.column) + gaps
 }
 
 // Returns the first stored entry, in column order, that disagrees with its mirror.
@@ -122,7 +120,7 @@ fn Symmetry.first_breach(self, a: Matrix) -> Position? {
   in_column_order(a.entries.keys().filter(position => not @holds_at(a, position))).first()
 }
 
-fn Symmetry.holds_at(self, a: Matrix, position: Position) -> Bool {
+pub fn Symmetry.holds_at(self, a: Matrix, position: Position) -> Bool {
   claim result
     == pair_agrees(self, a.value_at(position).exact(), a.value_at(position.transposed()).exact())
 

@@ -1,7 +1,7 @@
 // Counts the differences that are beyond a tolerance, and finds the worst of them.
 import ./matrix { Matrix, Position }
 import ./ranking { Difference }
-import ./symmetry { Symmetry, mirrored_kinds }
+import ./symmetry { Symmetry, stored_pairs }
 import ./value { Value }
 import ./tolerance { Tolerance, is_within }
 
@@ -38,28 +38,49 @@ pub fn between(
   Tally { differing, beyond, worst: worst_positions(differences) }
 }
 
-// Judges the pairs of a square matrix under one symmetry.
-fn under(kind: Symmetry, a: Matrix, tolerance: Tolerance) -> Tally {
-  differing = kind.differing_pairs(a)
-  beyond = differing.filter(
-    position => not tolerance.allows(a.value_at(position), implied_at(kind, a, position))
-  )
+// Finds the first symmetry that has the fewest pairs beyond the tolerance, and judges the pairs by
+// it.
+pub fn nearest(a: Matrix, tolerance: Tolerance) -> (Symmetry, Tally) {
+  pairs = stored_pairs(a)
+  var best = Symmetry.symmetric, beyond = pairs_beyond(best, a, pairs, tolerance, pairs.size)
+  for kind in [Symmetry.skew, Symmetry.hermitian] {
+    found = pairs_beyond(kind, a, pairs, tolerance, beyond.size)
+    if found.size < beyond.size {
+      best = kind
+      beyond = found
+    }
+  }
+
+  differing = pairs.filter(position => not best.holds_at(a, position))
   differences = beyond.map(position => Difference {
     position,
-    squared_distance: a.value_at(position).squared_distance(implied_at(kind, a, position)),
+    squared_distance: a.value_at(position).squared_distance(implied_at(best, a, position)),
   })
 
-  Tally { differing, beyond, worst: worst_positions(differences) }
+  (best, Tally { differing, beyond, worst: worst_positions(differences) })
+}
+
+// Stops once it has found `enough` to show that this symmetry isn't the nearest.
+fn pairs_beyond(
+  kind: Symmetry,
+  a: Matrix,
+  pairs: [Position],
+  tolerance: Tolerance,
+  enough: Size,
+) -> List<Position> {
+  var beyond = List<Position>()
+  for position in pairs {
+    if beyond.size == enough { break }
+    if not tolerance.allows(a.value_at(position), implied_at(kind, a, position)) {
+      beyond.push(position)
+    }
+  }
+
+  beyond
 }
 
 fn implied_at(kind: Symmetry, a: Matrix, position: Position) -> Value {
   kind.mirror_value(a.value_at(kind.mirror(position)))
-}
-
-// Returns the first symmetry that has the fewest pairs beyond the tolerance.
-pub fn nearest(a: Matrix, tolerance: Tolerance) -> (Symmetry, Tally) {
-  tallies = mirrored_kinds.map(kind => (kind, under(kind, a, tolerance)))
-  tallies.min_by(((_, found)) => found.beyond.size) else panic("there are three symmetries")
 }
 
 fn worst_positions(differences: [Difference]) -> List<Position> {

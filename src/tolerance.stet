@@ -24,6 +24,7 @@ pub spec fn is_within(tolerance: Tolerance, x: Exact, y: Exact) -> Bool {
 pub fn Tolerance.allows(self, x: Value, y: Value) -> Bool {
   claim result == is_within(self, x.exact(), y.exact())
 
+  if x == y { return true }
   distance = x.squared_distance(y)
   if distance.compare(@absolute.to_huge().squared()) <= 0 { return true }
 

@@ -71,3 +71,9 @@ done
 
 expect_exit 0 "$PROGRAM" --help
 expect_text out usage
+
+for command in '' check compare; do
+  expect_exit 0 "$PROGRAM" $command --help
+  expect_text out --rel-tol
+  expect_text out --abs-tol
+done
