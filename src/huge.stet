@@ -1,5 +1,7 @@
 // Exact integers that may be far too long to write out, such as 10^999999999999 - 1. The work
 // depends on the digits that went into them, and not on the zeros between those.
+part proofs/magnitudes
+
 import big { Integer, power }
 
 // The integer `coefficient * 10^zeros`.
@@ -13,11 +15,17 @@ pub type Huge { terms: List<Term> }
 // Terms this close are added up at once, which keeps everyday values to one term.
 const near = 100
 
-const powers_of_ten: List<Integer> = List.filled_by(near + 1, n => Integer.from_int(10).pow(n))
+spec fn Term.value(self) -> Int {
+  opaque
+  @coefficient.value() * power(10, @zeros)
+}
 
-spec fn Term.value(self) -> Int { @coefficient.value() * power(10, @zeros) }
 spec fn total(terms: [Term]) -> Int { terms.sum(term => term.value()) }
-pub spec fn Huge.value(self) -> Int { total(@terms) }
+
+pub spec fn Huge.value(self) -> Int {
+  opaque
+  total(@terms)
+}
 
 pub fn Huge.new(coefficient: Integer, zeros: Zeros) -> Huge {
   claim result.value() == coefficient.value() * power(10, zeros)
@@ -43,8 +51,18 @@ pub fn Huge.times(self, other: Huge) -> Huge {
   claim result.value() == @value() * other.value()
 
   var product = Huge { terms: [] }
-  for a in @terms {
-    for b in other.terms { product.add(a.times(b)) }
+  for i, a in @terms {
+    invariant product.value() == total(@terms[..i]) * other.value()
+
+    spec earlier = product.value()
+    for j, b in other.terms {
+      invariant product.value() == earlier + a.value() * total(other.terms[..j])
+
+      prove total(other.terms[..j + 1]) == total(other.terms[..j]) + b.value()
+      product.add(a.times(b))
+    }
+
+    prove total(@terms[..i + 1]) == total(@terms[..i]) + a.value()
   }
 
   product
@@ -79,11 +97,21 @@ fn sign_of_sum(take terms: List<Term>) -> Int {
   claim result == total(old terms).sign()
 
   loop {
-    terms.retain(term => not term.coefficient.is_zero())
+    invariant total(terms) == total(old terms)
+    decreases terms.size
+
+    terms.retain(term => term.sign() != 0)
+    prove total(terms) == total(old terms)
     largest = remove_largest(edit terms) else return 0
-    next = remove_largest(edit terms) else return largest.coefficient.sign()
+    next = remove_largest(edit terms) else return largest.sign()
+    prove every term in terms { magnitude(term.value()) < power(10, next.ceiling()) } by {
+      power_grows(10, term.ceiling(), next.ceiling())
+    }
+
+    proof small_total(terms, next.ceiling())
     if largest.place_below() >= next.place_above() + terms.size {
-      return largest.coefficient.sign()
+      proof power_grows(10, next.ceiling() + terms.size, largest.place_below())
+      return largest.sign()
     }
 
     terms.push(largest.plus(next))
@@ -91,6 +119,15 @@ fn sign_of_sum(take terms: List<Term>) -> Int {
 }
 
 fn remove_largest(edit terms: List<Term>) -> Term? {
+  claim if result is some(largest) {
+    (old terms).has(largest)
+      and terms.size == old terms.size - 1
+      and total(terms) + largest.value() == total(old terms)
+      and every term in terms { term.ceiling() <= largest.ceiling() }
+  } else {
+    total(old terms) == 0
+  }
+
   terms.swap_remove(try terms.find_max_by(term => term.place_above()))
 }
 
@@ -98,17 +135,34 @@ spec fn magnitude(n: Int) -> Int {
   if n < 0 { -n } else { n }
 }
 
+spec fn Term.ceiling(self) -> Int {
+  opaque
+
+  claim result >= 0 and magnitude(@value()) < power(10, result) by {
+    less_than(@coefficient.magnitude.value(), @zeros)
+  }
+
+  @zeros + big.bit_size(@coefficient.magnitude.value()) * 146 / 485 + 1
+}
+
 // These two bound a term by powers of ten. Their fractions are just either side of log10(2).
 fn Term.place_below(self) -> Int {
-  claim if @coefficient.value() != 0 { power(10, result) <= magnitude(@value()) }
+  claim if @value() != 0 { power(10, result) <= magnitude(@value()) }
 
+  proof if @coefficient.value() != 0 { at_least(@coefficient.magnitude.value(), @zeros) }
   @zeros + (@coefficient.magnitude.bit_length() - 1) * 643 / 2136
 }
 
 fn Term.place_above(self) -> Int {
-  claim magnitude(@value()) < power(10, result)
+  claim result == @ceiling()
 
   @zeros + @coefficient.magnitude.bit_length() * 146 / 485 + 1
+}
+
+fn Term.sign(self) -> Int {
+  claim result == @value().sign()
+
+  @coefficient.sign()
 }
 
 fn Term.negated(self) -> Term {
@@ -119,20 +173,18 @@ fn Term.negated(self) -> Term {
 
 fn Term.plus(self, other: Term) -> Term {
   claim result.value() == @value() + other.value()
+  decreases other.zeros
 
   if @zeros < other.zeros { return other.plus(self) }
   gap = @zeros - other.zeros
-  shifted = if gap <= near {
-    @coefficient.mul(powers_of_ten[gap])
-  } else {
-    @coefficient.mul(Integer.from_int(10).pow(gap))
-  }
-
+  proof big.exponents_add(10, gap, other.zeros)
+  shifted = @coefficient.mul(Integer.from_int(10).pow(gap))
   Term { coefficient: shifted.add(other.coefficient), zeros: other.zeros }
 }
 
 fn Term.times(self, other: Term) -> Term {
   claim result.value() == @value() * other.value()
 
+  proof big.exponents_add(10, @zeros, other.zeros)
   Term { coefficient: @coefficient.mul(other.coefficient), zeros: @zeros + other.zeros }
 }

@@ -48,6 +48,13 @@ Rewrite is cli.Cli { out as "-o --out FILE" }
 Tolerances is cli.Cli { rel_tol as "--rel-tol R", abs_tol as "--abs-tol A" }
 
 fn Tolerances.chosen(self) -> Tolerance? {
+  // Each option sets its own tolerance, and one that's left out is 0.
+  claim (result is none) == (@rel_tol is none and @abs_tol is none)
+  claim if result is some(allowed) {
+    allowed.relative.exact() == (@rel_tol?.exact() else 0)
+      and allowed.absolute.exact() == (@abs_tol?.exact() else 0)
+  }
+
   if @rel_tol is none and @abs_tol is none { return none }
   Tolerance { relative: @rel_tol else Number.zero(), absolute: @abs_tol else Number.zero() }
 }
@@ -98,6 +105,8 @@ fn load(file: cli.FileOrDash, policy: Policy, may_repair: Bool) -> Document {
 
 // Carries on past a bad file, and returns the worst exit code.
 fn check(files: [cli.FileOrDash], policy: Policy, allowed: Tolerance?) -> u8 {
+  claim before tally.nearest(judged, used) { allowed == used and not judged.is_pattern }
+
   refuse_repeated_stdin(files)
   var worst = exit_ok
   for file in files { worst = max(worst, check_file(file, policy, allowed)) }
@@ -193,6 +202,9 @@ fn compare(
   }
 
   claim before load(_, _, may_repair) { may_repair == options.repair }
+  claim before report.tolerant_comparison(shown, one, other) {
+    allowed is some(given) and shown.is_between(one, other, given)
+  }
 
   refuse_repeated_stdin([first, second])
   a = load(first, policy, options.repair)
@@ -202,6 +214,7 @@ fn compare(
       and outcome is :different_values(positions)
       and not a.matrix.is_pattern {
     found = tally.between(a.matrix, b.matrix, positions, limit)
+    proof tally.none_beyond(found, a.matrix, b.matrix, limit)
     print_line(report.tolerant_comparison(found, a.matrix, b.matrix))
     return if found.beyond.is_empty() { exit_ok } else { exit_no }
   }

@@ -56,6 +56,8 @@ pub fn Matrix.value_at(self, position: Position) -> Value {
   if @entries.get(position) is some(stored) { stored } else { Value.zero() }
 }
 
+pub spec fn Matrix.exact_at(self, position: Position) -> Exact { @value_at(position).exact() }
+
 pub fn Matrix.zero_count(self) -> Int { @entries.count((_, stored) => stored.is_zero()) }
 
 pub fn Matrix.drop_zeros(edit self) {
@@ -79,6 +81,7 @@ pub type Comparison =
 
 pub fn compare(a: Matrix, b: Matrix) -> Comparison {
   claim (result is :same) == is_same_matrix(a, b)
+  claim if result is :different_values(positions) { lists_differences(positions, a, b) }
 
   if a.shape != b.shape { return :different_shapes }
   if a.is_pattern != b.is_pattern { return :only_one_is_pattern }
@@ -86,10 +89,14 @@ pub fn compare(a: Matrix, b: Matrix) -> Comparison {
   if positions.is_empty() { :same } else { :different_values(positions) }
 }
 
-fn differing_positions(a: Matrix, b: Matrix) -> List<Position> {
-  claim every position: Position {
-    result.has(position) == (a.value_at(position) != b.value_at(position))
+pub spec fn lists_differences(positions: [Position], a: Matrix, b: Matrix) -> Bool {
+  positions.all_distinct(position => position) and every position: Position {
+    positions.has(position) == (a.value_at(position) != b.value_at(position))
   }
+}
+
+fn differing_positions(a: Matrix, b: Matrix) -> List<Position> {
+  claim lists_differences(result, a, b)
 
   stored = a.entries.keys() + b.entries.keys().filter(position => not a.entries.has(position))
 

@@ -34,7 +34,12 @@ pub fn Number.zero() -> Number {
   Number { coefficient: Integer.from_int(0), exponent: 0 }
 }
 
-pub fn Number.one() -> Number { Number { coefficient: Integer.from_int(1), exponent: 0 } }
+pub fn Number.one() -> Number {
+  claim result.exact() == exact_one()
+
+  Number { coefficient: Integer.from_int(1), exponent: 0 }
+}
+
 pub spec fn Number.is_one(self) -> Bool { @coefficient.value() == 1 and @exponent == 0 }
 
 pub fn Number.is_zero(self) -> Bool {
@@ -58,6 +63,9 @@ pub spec fn Number.exact(self) -> Int {
 // The number 1 on that scale.
 pub spec fn exact_one() -> Int {
   opaque
+
+  claim result > 0
+
   power(10, max_exponent)
 }
 
@@ -71,7 +79,8 @@ pub fn Number.to_huge(self) -> Huge {
 pub fn Number.is_negative(self) -> Bool {
   claim result == (@exact() < 0)
 
-  @coefficient.negative
+  proof rescale(self, @exponent)
+  @coefficient.sign() < 0
 }
 
 pub fn Number.is_below(self, other: Number) -> Bool {

@@ -4,7 +4,8 @@ import ./samples { at }
 // There are few values, so that ties are common.
 type Few = Int where 0 <= it <= 4
 
-test "the worst are the first few of a full sort" (items: List<(Few, Few, Few)>) {
+test "the worst are the first few of a full sort" (distances: Map<(Few, Few), Few>) {
+  items = distances.map((place, distance) => (distance, place.0, place.1))
   count = each(0, 1, 3, 10)
   differences = items.map(((distance, column, row)) => Difference {
     position: at(row, column),

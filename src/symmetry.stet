@@ -102,6 +102,13 @@ pub fn counterexamples(a: Matrix) -> List<Position> {
 
 // Returns the lower position of each pair that has a stored entry.
 pub fn stored_pairs(a: Matrix) -> List<Position> {
+  claim result.all_distinct(position => position)
+  claim every position: Position {
+    result.has(position)
+      == (position.row >= position.column
+        and (a.entries.has(position) or a.entries.has(position.transposed())))
+  }
+
   stored = a.entries.keys()
   gaps = stored
     .map(position => Symmetry.symmetric.mirror(position))
@@ -120,7 +127,7 @@ fn Symmetry.first_breach(self, a: Matrix) -> Position? {
   in_column_order(a.entries.keys().filter(position => not @holds_at(a, position))).first()
 }
 
-pub fn Symmetry.holds_at(self, a: Matrix, position: Position) -> Bool {
+fn Symmetry.holds_at(self, a: Matrix, position: Position) -> Bool {
   claim result
     == pair_agrees(self, a.value_at(position).exact(), a.value_at(position.transposed()).exact())
 

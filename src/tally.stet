@@ -1,9 +1,11 @@
 // Counts the differences that are beyond a tolerance, and finds the worst of them.
-import ./matrix { Matrix, Position }
-import ./ranking { Difference }
+part proofs/worst
+
+import ./matrix { Matrix, Position, is_same_matrix, lists_differences }
+import ./ranking { Difference, rank }
 import ./symmetry { Symmetry, stored_pairs }
-import ./value { Value }
-import ./tolerance { Tolerance, is_within }
+import ./value { Exact, Value }
+import ./tolerance { Tolerance, either_way_round, is_within }
 
 pub const max_shown = 10
 
@@ -13,12 +15,66 @@ pub data Tally {
   worst: List<Position>,   // those of `beyond` that are shown, worst first
 }
 
+// The tally is right, where x and y give the two values that ought to agree at each position.
+pub spec fn Tally.is_right(
+  self,
+  tolerance: Tolerance,
+  is_counted: fn(Position) -> Bool,
+  x: fn(Position) -> Exact,
+  y: fn(Position) -> Exact,
+) -> Bool {
+  lists_once(@differing, at => is_counted(at) and x(at) != y(at))
+    and lists_once(@beyond, at => is_counted(at) and not is_within(tolerance, x(at), y(at)))
+    and are_ten_worst(@worst, @beyond, at => x(at).squared_distance(y(at)))
+}
+
+pub spec fn lists_once(positions: [Position], belongs: fn(Position) -> Bool) -> Bool {
+  positions.all_distinct(at => at) and every at: Position { positions.has(at) == belongs(at) }
+}
+
+pub spec fn are_ten_worst(
+  shown: [Position],
+  all: [Position],
+  distance: fn(Position) -> Int,
+) -> Bool {
+  opaque
+  shown.size == min(10, all.size)
+    and (every at in shown { all.has(at) })
+    and (every i in 0..shown.size {
+      every j in 0..i {
+        rank(shown[j], distance(shown[j])) < rank(shown[i], distance(shown[i]))
+      }
+    })
+    and every other in all {
+      shown.has(other)
+        or every at in shown { rank(at, distance(at)) < rank(other, distance(other)) }
+    }
+}
+
+pub spec fn Tally.is_between(self, a: Matrix, b: Matrix, tolerance: Tolerance) -> Bool {
+  opaque
+  @is_right(tolerance, _ => true, at => a.exact_at(at), at => b.exact_at(at))
+}
+
+pub spec fn Tally.is_under(self, kind: Symmetry, a: Matrix, tolerance: Tolerance) -> Bool {
+  opaque
+  @is_right(tolerance, at => at.row >= at.column, at => a.exact_at(at), at => implied(kind, a, at))
+}
+
 // Without a tolerance, or with a pattern, no matrices are close.
 pub spec fn are_close(a: Matrix, b: Matrix, allowed: Tolerance?) -> Bool {
   tolerance = allowed else return false
   a.shape == b.shape and not a.is_pattern and not b.is_pattern and every position: Position {
-    is_within(tolerance, a.value_at(position).exact(), b.value_at(position).exact())
+    is_within(tolerance, a.exact_at(position), b.exact_at(position))
   }
+}
+
+// Close matrices are those whose tally has nothing beyond the tolerance.
+pub proof fn none_beyond(found: Tally, a: Matrix, b: Matrix, tolerance: Tolerance) {
+  require found.is_between(a, b, tolerance), a.shape == b.shape, not a.is_pattern, not b.is_pattern
+  claim found.beyond.is_empty() == are_close(a, b, tolerance)
+
+  if found.beyond.size > 0 { prove found.beyond.has(found.beyond[0]) }
 }
 
 // Judges the positions at which two matrices differ.
@@ -28,6 +84,9 @@ pub fn between(
   take differing: List<Position>,
   tolerance: Tolerance,
 ) -> Tally {
+  proved require lists_differences(differing, a, b)
+  claim result.is_between(a, b, tolerance)
+
   beyond =
     differing.filter(position => not tolerance.allows(a.value_at(position), b.value_at(position)))
   differences = beyond.map(position => Difference {
@@ -35,15 +94,47 @@ pub fn between(
     squared_distance: a.value_at(position).squared_distance(b.value_at(position)),
   })
 
-  Tally { differing, beyond, worst: worst_positions(differences) }
+  worst = ranking.worst(differences, max_shown)
+  proof worst_by_position(
+    worst,
+    differences,
+    beyond,
+    at => a.exact_at(at).squared_distance(b.exact_at(at)),
+  )
+  prove every at: Position { differing.has(at) == (a.exact_at(at) != b.exact_at(at)) }
+
+  prove every at: Position {
+    beyond.has(at) == not is_within(tolerance, a.exact_at(at), b.exact_at(at))
+  }
+
+  Tally { differing, beyond, worst: worst.map(found => found.position) }
 }
 
 // Finds the first symmetry that has the fewest pairs beyond the tolerance, and judges the pairs by
 // it.
 pub fn nearest(a: Matrix, tolerance: Tolerance) -> (Symmetry, Tally) {
+  claim result.0 is not :general
+  claim result.1.is_under(result.0, a, tolerance)
+  claim if stored_pairs(a) returns stored {
+    every other: Symmetry {
+      other is :general
+        or (result.1.beyond.size, Int(result.0))
+          <= (stored.count(at => is_beyond(other, a, at, tolerance)), Int(other))
+    }
+  }
+
   pairs = stored_pairs(a)
   var best = Symmetry.symmetric, beyond = pairs_beyond(best, a, pairs, tolerance, pairs.size)
-  for kind in [Symmetry.skew, Symmetry.hermitian] {
+  for tried, kind in [Symmetry.skew, Symmetry.hermitian] {
+    invariant 1 <= Int(best) <= tried + 1
+    invariant beyond == pairs.filter(at => is_beyond(best, a, at, tolerance))
+    invariant every other: Symmetry {
+      if 1 <= Int(other) <= tried + 1 {
+        (beyond.size, Int(best))
+          <= (pairs.count(at => is_beyond(other, a, at, tolerance)), Int(other))
+      }
+    }
+
     found = pairs_beyond(kind, a, pairs, tolerance, beyond.size)
     if found.size < beyond.size {
       best = kind
@@ -51,13 +142,49 @@ pub fn nearest(a: Matrix, tolerance: Tolerance) -> (Symmetry, Tally) {
     }
   }
 
-  differing = pairs.filter(position => not best.holds_at(a, position))
+  found = Tally {
+    differing: differing_pairs(best, a, pairs),
+    beyond,
+    worst: worst_pairs(best, a, beyond),
+  }
+
+  // A pair of gaps agrees under every symmetry.
+  prove every at: Position {
+    if at.row >= at.column and not pairs.has(at) { a.exact_at(at) == implied(best, a, at) }
+  }
+
+  prove every at: Position {
+    found.beyond.has(at)
+      == (at.row >= at.column and not is_within(tolerance, a.exact_at(at), implied(best, a, at)))
+  }
+
+  (best, found)
+}
+
+fn differing_pairs(kind: Symmetry, a: Matrix, pairs: [Position]) -> List<Position> {
+  proved require kind is not :general, pairs.all_distinct(at => at)
+  claim lists_once(result, at => pairs.has(at) and a.exact_at(at) != implied(kind, a, at))
+
+  pairs.filter(position => a.value_at(position) != implied_at(kind, a, position))
+}
+
+fn worst_pairs(kind: Symmetry, a: Matrix, beyond: [Position]) -> List<Position> {
+  proved require kind is not :general, beyond.all_distinct(at => at)
+  claim are_ten_worst(result, beyond, at => a.exact_at(at).squared_distance(implied(kind, a, at)))
+
   differences = beyond.map(position => Difference {
     position,
-    squared_distance: a.value_at(position).squared_distance(implied_at(best, a, position)),
+    squared_distance: a.value_at(position).squared_distance(implied_at(kind, a, position)),
   })
 
-  (best, Tally { differing, beyond, worst: worst_positions(differences) })
+  worst = ranking.worst(differences, max_shown)
+  proof worst_by_position(
+    worst,
+    differences,
+    beyond,
+    at => a.exact_at(at).squared_distance(implied(kind, a, at)),
+  )
+  worst.map(found => found.position)
 }
 
 // Stops once it has found `enough` to show that this symmetry isn't the nearest.
@@ -68,8 +195,16 @@ fn pairs_beyond(
   tolerance: Tolerance,
   enough: Size,
 ) -> List<Position> {
+  proved require kind is not :general
+  spec all = pairs.filter(at => is_beyond(kind, a, at, tolerance))
+  claim result.size == min(enough, all.size)
+  claim if all.size <= enough { result == all }
+
   var beyond = List<Position>()
-  for position in pairs {
+  for done, position in pairs {
+    invariant beyond.size <= enough
+      and beyond == pairs[..done].filter(at => is_beyond(kind, a, at, tolerance))
+
     if beyond.size == enough { break }
     if not tolerance.allows(a.value_at(position), implied_at(kind, a, position)) {
       beyond.push(position)
@@ -79,10 +214,84 @@ fn pairs_beyond(
   beyond
 }
 
+pub spec fn is_beyond(kind: Symmetry, a: Matrix, position: Position, tolerance: Tolerance) -> Bool {
+  opaque
+  not is_within(tolerance, a.exact_at(position), implied(kind, a, position))
+}
+
+// The value of a position's mirror: as it is, negated or conjugated.
+pub spec fn implied(kind: Symmetry, a: Matrix, position: Position) -> Exact {
+  across = a.exact_at(position.transposed())
+  Exact {
+    real: if kind is :skew { -across.real } else { across.real },
+    imaginary: if kind is :symmetric { across.imaginary } else { -across.imaginary },
+  }
+}
+
 fn implied_at(kind: Symmetry, a: Matrix, position: Position) -> Value {
+  claim kind is :general or result.exact() == implied(kind, a, position)
+
   kind.mirror_value(a.value_at(kind.mirror(position)))
 }
 
-fn worst_positions(differences: [Difference]) -> List<Position> {
-  ranking.worst(differences, max_shown).map(found => found.position)
+// Swapping the matrices, or storing them another way, changes neither the counts nor what's listed.
+pub proof fn comparison_goes_by_values(
+  one: Tally,
+  a: Matrix,
+  b: Matrix,
+  other: Tally,
+  c: Matrix,
+  d: Matrix,
+  tolerance: Tolerance,
+) {
+  require one.is_between(a, b, tolerance), other.is_between(c, d, tolerance)
+  require (is_same_matrix(a, c) and is_same_matrix(b, d))
+    or (is_same_matrix(a, d) and is_same_matrix(b, c))
+  claim one.reads_as(other)
+
+  prove every at: Position {
+    a.exact_at(at).squared_distance(b.exact_at(at))
+        == c.exact_at(at).squared_distance(d.exact_at(at))
+      and is_within(tolerance, a.exact_at(at), b.exact_at(at))
+        == is_within(tolerance, c.exact_at(at), d.exact_at(at))
+  } by {
+    either_way_round(tolerance, a.exact_at(at), b.exact_at(at))
+  }
+
+  only_one_tally(
+    one,
+    other,
+    at => a.exact_at(at).squared_distance(b.exact_at(at)),
+    at => c.exact_at(at).squared_distance(d.exact_at(at)),
+  )
+}
+
+// Nor does storage change them under a symmetry.
+pub proof fn pairs_go_by_values(
+  kind: Symmetry,
+  one: Tally,
+  a: Matrix,
+  other: Tally,
+  b: Matrix,
+  tolerance: Tolerance,
+) {
+  require one.is_under(kind, a, tolerance), other.is_under(kind, b, tolerance), is_same_matrix(a, b)
+  claim one.reads_as(other)
+
+  prove every at: Position {
+    a.exact_at(at) == b.exact_at(at) and implied(kind, a, at) == implied(kind, b, at)
+  }
+
+  only_one_tally(
+    one,
+    other,
+    at => a.exact_at(at).squared_distance(implied(kind, a, at)),
+    at => b.exact_at(at).squared_distance(implied(kind, b, at)),
+  )
+}
+
+pub spec fn Tally.reads_as(self, other: Tally) -> Bool {
+  @differing.size == other.differing.size
+    and @beyond.size == other.beyond.size
+    and @worst == other.worst
 }

@@ -13,12 +13,39 @@ pub data Tolerance { relative: Relative, absolute: Absolute }
 // This is |x - y| <= max(R|x|, R|y|, A). A product of exact values is on a finer scale than one
 // alone, so the other side is multiplied by 1 to match.
 pub spec fn is_within(tolerance: Tolerance, x: Exact, y: Exact) -> Bool {
+  opaque
+
+  claim if x == y { result }
+
   r = tolerance.relative.exact()
   a = tolerance.absolute.exact()
   distance = x.squared_distance(y)
   distance * (exact_one() * exact_one()) <= r * r * x.squared_modulus()
     or distance * (exact_one() * exact_one()) <= r * r * y.squared_modulus()
     or distance <= a * a
+}
+
+// Neither value is the reference, so swapping them changes nothing.
+pub proof fn either_way_round(tolerance: Tolerance, x: Exact, y: Exact) {
+  claim x.squared_distance(y) == y.squared_distance(x)
+  claim is_within(tolerance, x, y) == is_within(tolerance, y, x)
+}
+
+// A tolerance of 0 passes no difference, however small.
+pub proof fn zero_is_exact(tolerance: Tolerance, x: Exact, y: Exact) {
+  require tolerance.relative.exact() == 0, tolerance.absolute.exact() == 0
+  claim is_within(tolerance, x, y) == (x == y)
+}
+
+// No relative tolerance passes an entry that has gone missing.
+pub proof fn lost_entry_is_beyond(tolerance: Tolerance, x: Exact) {
+  require tolerance.absolute.exact() == 0, x != Exact.zero()
+  claim not is_within(tolerance, x, Exact.zero())
+
+  r = tolerance.relative.exact()
+  prove 0 <= r < exact_one()
+  prove r * r < exact_one() * exact_one()
+  prove x.squared_modulus() > 0
 }
 
 pub fn Tolerance.allows(self, x: Value, y: Value) -> Bool {

@@ -16,6 +16,7 @@ pub spec fn Exact.can_add(self, other: Exact) -> Bool {
 pub spec fn Exact.squared_modulus(self) -> Int { @real * @real + @imaginary * @imaginary }
 
 pub spec fn Exact.squared_distance(self, other: Exact) -> Int {
+  opaque
   Exact { real: @real - other.real, imaginary: @imaginary - other.imaginary }.squared_modulus()
 }
 
