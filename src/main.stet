@@ -56,7 +56,7 @@ fn Tolerances.chosen(self) -> Tolerance? {
   }
 
   if @rel_tol is none and @abs_tol is none { return none }
-  Tolerance { relative: @rel_tol else Number.zero(), absolute: @abs_tol else Number.zero() }
+  Tolerance.new(@rel_tol else Number.zero(), @abs_tol else Number.zero())
 }
 
 const exit_ok: u8 = 0

@@ -13,7 +13,7 @@ pub fn value_of(text: Str) -> Value {
 }
 
 pub fn tolerance_of(relative: Str, absolute: Str) -> Tolerance {
-  Tolerance { relative: Number.parse(relative), absolute: Number.parse(absolute) }
+  Tolerance.new(Number.parse(relative), Number.parse(absolute))
 }
 
 // Returns a matrix of three rows that stores these rows, columns and values.

@@ -87,8 +87,7 @@ pub fn between(
   proved require lists_differences(differing, a, b)
   claim result.is_between(a, b, tolerance)
 
-  beyond =
-    differing.filter(position => not tolerance.allows(a.value_at(position), b.value_at(position)))
+  beyond = positions_beyond(a, b, differing, tolerance)
   differences = beyond.map(position => Difference {
     position,
     squared_distance: a.value_at(position).squared_distance(b.value_at(position)),
@@ -108,6 +107,17 @@ pub fn between(
   }
 
   Tally { differing, beyond, worst: worst.map(found => found.position) }
+}
+
+fn positions_beyond(
+  a: Matrix,
+  b: Matrix,
+  positions: [Position],
+  tolerance: Tolerance,
+) -> List<Position> {
+  claim result == positions.filter(at => not is_within(tolerance, a.exact_at(at), b.exact_at(at)))
+
+  positions.filter(position => not tolerance.allows(a.value_at(position), b.value_at(position)))
 }
 
 // Finds the first symmetry that has the fewest pairs beyond the tolerance, and judges the pairs by

@@ -1,5 +1,6 @@
 // Tells round-off from real differences. Lengths are compared by their squares, which are exact
 // where a complex value's modulus wouldn't be.
+import ./huge { Huge }
 import ./number { Number, exact_one }
 import ./value { Exact, Value }
 
@@ -8,7 +9,23 @@ pub type Relative = Number
 
 pub type Absolute = Number where not it.is_negative(), "can't be negative"
 
-pub data Tolerance { relative: Relative, absolute: Absolute }
+pub type Tolerance {
+  pub readonly relative: Relative,
+  pub readonly absolute: Absolute,
+  squared_relative: Huge,
+  squared_absolute: Huge,
+}
+  claim @squared_relative.value() == @relative.exact() * @relative.exact()
+  claim @squared_absolute.value() == @absolute.exact() * @absolute.exact()
+
+pub fn Tolerance.new(relative: Relative, absolute: Absolute) -> Tolerance {
+  Tolerance {
+    relative,
+    absolute,
+    squared_relative: relative.to_huge().squared(),
+    squared_absolute: absolute.to_huge().squared(),
+  }
+}
 
 // This is |x - y| <= max(R|x|, R|y|, A). A product of exact values is on a finer scale than one
 // alone, so the other side is multiplied by 1 to match.
@@ -53,10 +70,9 @@ pub fn Tolerance.allows(self, x: Value, y: Value) -> Bool {
 
   if x == y { return true }
   distance = x.squared_distance(y)
-  if distance.compare(@absolute.to_huge().squared()) <= 0 { return true }
+  if distance.compare(@squared_absolute) <= 0 { return true }
 
   scaled = distance.times(Number.one().to_huge().squared())
-  factor = @relative.to_huge().squared()
-  scaled.compare(factor.times(x.squared_modulus())) <= 0
-    or scaled.compare(factor.times(y.squared_modulus())) <= 0
+  scaled.compare(@squared_relative.times(x.squared_modulus())) <= 0
+    or scaled.compare(@squared_relative.times(y.squared_modulus())) <= 0
 }
