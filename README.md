@@ -8,7 +8,7 @@ Build it with `stet release -o out/mtx`.
 |-|-|-|
 | `mtx check FILE...` | Reports each file's mistakes, true symmetry and compact form | 0 if all are sound, 1 if one has a mistake |
 | `mtx rewrite FILE [-o OUT] [--drop-zeros]` | Writes the compact form, sorted by column and then row | 0 |
-| `mtx compare FIRST SECOND` | Compares sizes and values, and shows the first ten differences | 0 if they're the same, 1 if not |
+| `mtx compare FIRST SECOND` | Compares sizes and values, and shows the first ten differences | 0 if they're the same or within a tolerance, 1 if not |
 
 A file named `-` is standard input, and can be named once. A command that can't do its job exits with 2, or with 141 if its output's reader goes away.
 
@@ -39,6 +39,46 @@ $ out/mtx rewrite report.mtx --drop-zeros -o small.mtx
 $ out/mtx compare report.mtx small.mtx
 same matrix, though the files store different zeros
 ```
+
+## Tolerances
+`check` and `compare` take `--rel-tol R` and `--abs-tol A`, after the command's name, to tell round-off from real differences. Values x and y are within tolerance if |x - y| <= max(R|x|, R|y|, A), where |x| is the modulus and a value that isn't stored is 0. That's decided exactly, however far apart the exponents are. R and A are spelled as in a file, and one that's left out is 0. Neither can be negative, and R has to be less than 1.
+
+- `compare` counts the positions that differ and those beyond tolerance, and exits with 0 if none is beyond it.
+- For a square, general matrix, `check` adds the nearest symmetry, which has the fewest mirrored pairs beyond tolerance. A tie goes to symmetric, and then skew-symmetric.
+- Both list the ten worst of those beyond tolerance, by largest |x - y|, and then by column and row. A pair goes by its lower position.
+
+```console
+$ cat noisy.mtx
+%%MatrixMarket matrix coordinate real general
+3 3 5
+2 1 0.1
+1 2 0.10000000000000001
+3 1 5e-16
+3 2 2
+2 3 2.25
+$ out/mtx check noisy.mtx --rel-tol 1e-12 --abs-tol 1e-13
+noisy.mtx: ok
+  header:        coordinate real general
+  size:          3 x 3
+  listed:        5 entries, 0 duplicates
+  expanded:      5 entries, 0 stored zeros
+  symmetry:      general, as (2, 1) is 0.1 but (1, 2) is 0.10000000000000001
+  nearest:       symmetric, 3 pairs differ, 1 beyond tolerance
+    (3, 2) is 2 but (2, 3) is 2.25
+  compact form:  coordinate real general, 5 entries
+$ cat clean.mtx
+%%MatrixMarket matrix coordinate real symmetric
+3 3 2
+2 1 0.1
+3 2 2
+$ out/mtx compare noisy.mtx clean.mtx --rel-tol 1e-12 --abs-tol 1e-13
+different matrices: 3 positions differ, 1 beyond tolerance
+  (2, 3): 2.25 versus 2
+$ out/mtx compare noisy.mtx clean.mtx --abs-tol 0.25
+close matrices: 3 positions differ, 0 beyond tolerance
+```
+
+A tolerance changes nothing for a pattern. Nor does it change how a file is read, "same matrix", the `symmetry:` line or `check`'s exit code, and `rewrite` refuses one. A million differences took 4 to 9 seconds, and up to 17 for complex values with exponents a trillion apart.
 
 ## Duplicates
 Every command takes `--duplicates POLICY`, for a position that's listed more than once.
@@ -96,11 +136,17 @@ These hold for every input. `stet prove --list-claims` shows the claims themselv
 **Writing a file**
 - After its banner and comments, the output has a true size line, and then one line for each stored entry in the chosen triangle, sorted, and nothing else. Each line spells its entry's exact value, and gives its position or, in an array, stands in its place.
 
+**Tolerances**
+- Two values are taken to be within tolerance just when they meet the rule above. A tolerance of 0 passes no difference, and a relative one alone never passes a nonzero value against 0.
+- The counts take in each position or pair that differs, and each that's beyond tolerance, once, and no others. Those picked to be listed are the ten worst beyond it, in order, or all if there are fewer.
+- The nearest symmetry has the fewest pairs beyond tolerance, with ties settled as above.
+- Swapping two matrices, or storing the same values another way, changes neither the counts nor the positions picked, in a comparison or under a symmetry.
+
 **The commands**
 - Every command gets the files and flags that were given, and settles duplicates by the chosen policy. Without `--repair`, `rewrite` and `compare` don't use a file that's in doubt.
 - `check` passes a file just when it was read and no mistake was found. Combining several files' exit codes is only tested.
 - A `rewrite` that succeeds has written the matrix that it loaded, once. That loses its stored zeros just with `--drop-zeros`, which changes no value.
-- Once it has loaded both files, `compare` exits with 0 just when their sizes and all their values match, and both or neither are patterns.
+- Once it has loaded both files, `compare` exits with 0 just when their sizes and all their values match, and both or neither are patterns. With a tolerance, and where neither is a pattern, the values only have to be within it.
 
 ### Where the proofs stop
 - They're about calls that return. They don't rule out a panic or bound time or memory. Indexes and overflow are checked at run time.
@@ -113,6 +159,7 @@ These hold for every input. `stet prove --list-claims` shows the claims themselv
 - The words of a written banner, for all 32 banners, and that comments are kept.
 - Choosing the shorter notation for a number.
 - Finding the header mistakes that leave no doubt.
+- When `check` shows the nearest symmetry, and that a tolerance leaves the rest of its report, and `compare`'s other answers, as they were.
 - Options, messages, reports, the other exit codes, and saving with `-o`.
 
-The tests compare whole outputs with a plain model, on generated files of up to 3 x 3 in every format, field and symmetry, square or not, with true and false headers. Others rewrite files with extreme sizes and exponents, damage files at random, cut the power while `-o` saves, and run the built program on a million entries.
+The tests compare whole outputs with a plain model, on generated files of up to 3 x 3 in every format, field and symmetry, square or not, with true and false headers. A second model checks the reports under a tolerance, on 5 x 5 matrices. Other tests rewrite files with extreme sizes and exponents, damage files at random, cut the power while `-o` saves, and run the built program on a million entries and a million differences.
