@@ -51,18 +51,13 @@ pub fn Huge.times(self, other: Huge) -> Huge {
   claim result.value() == @value() * other.value()
 
   var product = Huge { terms: [] }
-  for i, a in @terms {
-    invariant product.value() == total(@terms[..i]) * other.value()
-
+  for a in @terms {
     spec earlier = product.value()
     for j, b in other.terms {
       invariant product.value() == earlier + a.value() * total(other.terms[..j])
 
-      prove total(other.terms[..j + 1]) == total(other.terms[..j]) + b.value()
       product.add(a.times(b))
     }
-
-    prove total(@terms[..i + 1]) == total(@terms[..i]) + a.value()
   }
 
   product

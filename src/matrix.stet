@@ -105,6 +105,8 @@ fn differing_positions(a: Matrix, b: Matrix) -> List<Position> {
     stored.has(position) or a.value_at(position) == b.value_at(position)
   }
 
+  // None is repeated, since the second matrix only adds those that the first lacks.
+  prove stored.all_distinct(position => position)
   in_column_order(stored.filter(position => a.value_at(position) != b.value_at(position)))
 }
 

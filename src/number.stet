@@ -79,7 +79,6 @@ pub fn Number.to_huge(self) -> Huge {
 pub fn Number.is_negative(self) -> Bool {
   claim result == (@exact() < 0)
 
-  proof rescale(self, @exponent)
   @coefficient.sign() < 0
 }
 

@@ -72,9 +72,13 @@ fn merged(left: [Difference], right: [Difference], count: Size) -> List<Differen
       and 0 <= j <= right.size
       and kept.size == i + j
       and kept.size <= count
+
+    // What's kept is just the front of each half.
     invariant every found in kept { left[..i].has(found) or right[..j].has(found) }
     invariant every at in 0..i { kept.has(left[at]) }
     invariant every at in 0..j { kept.has(right[at]) }
+
+    // It's in order, and worse than all that remains.
     invariant is_ranked(kept)
     invariant every found in kept {
       every at in i..left.size { found.rank() < left[at].rank() }

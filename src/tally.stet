@@ -5,7 +5,7 @@ import ./matrix { Matrix, Position, is_same_matrix, lists_differences }
 import ./ranking { Difference, rank }
 import ./symmetry { Symmetry, stored_pairs }
 import ./value { Exact, Value }
-import ./tolerance { Tolerance, either_way_round, is_within }
+import ./tolerance { Tolerance, is_within }
 
 pub const max_shown = 10
 
@@ -264,8 +264,6 @@ pub proof fn comparison_goes_by_values(
         == c.exact_at(at).squared_distance(d.exact_at(at))
       and is_within(tolerance, a.exact_at(at), b.exact_at(at))
         == is_within(tolerance, c.exact_at(at), d.exact_at(at))
-  } by {
-    either_way_round(tolerance, a.exact_at(at), b.exact_at(at))
   }
 
   only_one_tally(

@@ -19,20 +19,11 @@ proof fn power_of_power(base: Int, m: Int, n: Int) {
   }
 }
 
-proof fn product_grows(a: Int, b: Int, factor: Int) {
-  require a <= b, factor > 0
-  claim a * factor <= b * factor and (a == b or a * factor < b * factor)
-}
-
 proof fn larger_base(a: Int, b: Int, n: Int) {
   require 0 < a < b, n > 0
   claim power(a, n) < power(b, n)
 
-  if n > 1 {
-    larger_base(a, b, n - 1)
-    product_grows(power(a, n - 1), power(b, n - 1), a)
-    product_grows(a, b, power(b, n - 1))
-  }
+  if n > 1 { larger_base(a, b, n - 1) }
 }
 
 // One comparison of powers gives all those whose exponents are in the same ratio.
@@ -41,6 +32,7 @@ proof fn by_ratio(a: Int, m: Int, b: Int, n: Int, p: Int, q: Int) {
   require power(a, m) < power(b, n), n * p <= m * q
   claim power(a, p) <= power(b, q)
 
+  // Otherwise b^(qm) < a^(pm) < b^(np) <= b^(qm).
   if p > 0 and power(a, p) > power(b, q) {
     larger_base(power(b, q), power(a, p), m)
     larger_base(power(a, m), power(b, n), p)
@@ -52,22 +44,14 @@ proof fn by_ratio(a: Int, m: Int, b: Int, n: Int, p: Int, q: Int) {
   }
 }
 
-proof fn around_log_of_two() {
-  claim power(10, 643) < power(2, 2136)
-  claim power(2, 485) < power(10, 146)
-}
-
 proof fn at_least(digits: Int, zeros: Int) {
   require digits > 0, zeros >= 0
 
   spec place = (big.bit_size(digits) - 1) * 643 / 2136
   claim power(10, zeros + place) <= digits * power(10, zeros)
 
-  around_log_of_two()
   big.bit_size_lower_bound(digits)
   by_ratio(10, 643, 2, 2136, place, big.bit_size(digits) - 1)
-  big.exponents_add(10, place, zeros)
-  product_grows(power(10, place), digits, power(10, zeros))
 }
 
 proof fn less_than(digits: Int, zeros: Int) {
@@ -76,11 +60,8 @@ proof fn less_than(digits: Int, zeros: Int) {
   spec place = big.bit_size(digits) * 146 / 485 + 1
   claim digits * power(10, zeros) < power(10, zeros + place)
 
-  around_log_of_two()
   big.bit_size_upper_bound(digits)
   by_ratio(2, 485, 10, 146, big.bit_size(digits), place)
-  big.exponents_add(10, place, zeros)
-  product_grows(digits, power(10, place), power(10, zeros))
 }
 
 // Each term after the first adds at most one place to a sum.
@@ -88,8 +69,5 @@ proof fn small_total(terms: [Term], place: Int) {
   require place >= 0, every term in terms { magnitude(term.value()) < power(10, place) }
   claim magnitude(total(terms)) + power(10, place) <= power(10, place + terms.size)
 
-  if terms.size > 0 {
-    small_total(terms[..terms.size - 1], place)
-    prove total(terms) == total(terms[..terms.size - 1]) + terms[terms.size - 1].value()
-  }
+  if terms.size > 0 { small_total(terms[..terms.size - 1], place) }
 }

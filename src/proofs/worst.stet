@@ -46,13 +46,7 @@ proof fn worst_are_shared(
   claim every at in a { b.has(at) }
 
   if a.first_where(at => not b.has(at)) is some(missing) {
-    prove all_b.has(missing)
-    prove every at in b {
-      all_a.has(at) and rank(at, distance(at)) < rank(missing, distance(missing))
-    }
-
     prove every at in b { a.has(at) }
-    prove b.all_distinct(at => at)
     pigeonhole(b + [missing], at => at, a)
   }
 }
@@ -72,7 +66,6 @@ proof fn only_one_tally(
 
   same_members_same_size(a.differing, b.differing)
   same_members_same_size(a.beyond, b.beyond)
-  prove are_ten_worst(b.worst, b.beyond, distance)
   worst_are_shared(a.worst, a.beyond, b.worst, b.beyond, distance)
   worst_are_shared(b.worst, b.beyond, a.worst, a.beyond, distance)
   same_members_sorted(a.worst, b.worst, (p, q) => rank(p, distance(p)) < rank(q, distance(q)))
