@@ -1,7 +1,7 @@
 # Notes
 
 ## Open questions about the spec
-None.
+- Should `--portable` take a pattern, or a matrix with an imaginary part? A real file could hold them only by making up ones or by losing that part, which rule 1 forbids, so both are refused. If the loader needs them, that calls for an option that asks for the change by name.
 
 ## Rules that always hold
 1. A rewritten file holds my matrix exactly. No value is rounded, moved, lost or made up.
@@ -14,18 +14,20 @@ None.
 8. A difference beyond my tolerance is never passed or left uncounted, one within it is never blamed, and the worst is shown first.
 9. Swapping the two files, or storing a matrix another way, changes neither the counts nor the positions listed.
 10. "Same matrix", the `symmetry:` line and whatever `rewrite` writes stay exact, whatever the tolerance.
+11. A file that's written with `--portable` has the banner `coordinate real general` and a true size line, and leaves no mirror for my loader to fill in.
 
 ## Other rules
-- An array stores every position, even the implied diagonal of a skew-symmetric one. So an array stays an array unless zeros are dropped from it, and a coordinate file becomes one only if it stores every position.
+- An array stores every position, even the implied diagonal of a skew-symmetric one, and `--portable` lists them all. In the compact form, an array stays an array unless zeros are dropped from it, and a coordinate file becomes one only if it stores every position.
 - A stored zero agrees in value with a mirror that isn't stored, so the matrix is reported as symmetric. But symmetric storage would add or lose a stored zero, so it's written as general until zeros are dropped. The same goes for zeros on the diagonal of a sparse skew-symmetric matrix.
 - If a symmetric file lists both halves of a pair, they aren't duplicates. Halves that agree count once, under any policy, and halves that disagree show that the header is wrong.
 - A pattern isn't the same as a matrix of ones.
-- The field that's written is the narrowest that holds every value. Complex values with no imaginary part become real, and whole numbers that fit in 64 bits become integer.
+- The compact form's field is the narrowest that holds every value. Complex values with no imaginary part become real, and whole numbers that fit in 64 bits become integer.
+- `--portable` goes by the values once duplicates are settled, and not by the header, so it takes a complex file whose imaginary parts are all 0. Its refusal names the first value that isn't real, by column and then row. It refuses every pattern, even an empty one.
 - NaN and infinity aren't decimals, and are refused. -0 is the decimal 0, and is written as 0.
 - A file's last line needs no line break.
 - `rewrite` copies a comment's bytes, even control codes and even to a terminal. Reports and messages escape them.
 - These limits aren't in the spec. The exponent of a number's last nonzero digit has to be within 10^18 of zero, even in a sum, and an exponent as written has to fit in 64 bits. `--duplicates sum` refuses to add two nonzero values whose last digits are more than 100,000 places apart, or whose total has more than about 300,000 significant digits (a million bits), since short lines could otherwise ask for a number with billions. It adds in the file's order, which can decide whether it meets a limit, but never changes a total.
-- "Most compact" means the fewest numbers listed. A real value is written in the shorter of plain and scientific notation, and an integer always in full.
+- "Most compact" means the fewest numbers listed. A real value is written in the shorter of plain and scientific notation, and a value in an integer file always in full.
 - With `--drop-zeros` the output lists no zeros, even if an array with them would be shorter.
 - Duplicates that sum to zero leave a stored zero. A pattern's duplicates count once under any policy but `reject`.
 - If several symmetries fit, the order of choice is symmetric, skew-symmetric, Hermitian. The exception is an array of zeros, which is shortest as skew-symmetric.
