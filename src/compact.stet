@@ -42,6 +42,14 @@ pub fn choose_form(a: Matrix) -> Banner {
   Banner { format, field: narrowest_field(a), symmetry: choose_symmetry(a, format) }
 }
 
+// A file in this form would lose, change and make up nothing.
+pub spec fn holds_exactly(form: Banner, a: Matrix) -> Bool {
+  can_hold(form.field, a)
+    and has_symmetry(a, form.symmetry)
+    and is_faithful(a, form.format, form.symmetry)
+    and (form.format is :coordinate or (has_no_gaps(a) and not a.is_pattern))
+}
+
 // Expanding the listed part gives back what the matrix stores. A skew array implies zeros on its
 // diagonal.
 spec fn is_faithful(a: Matrix, format: Format, symmetry: Symmetry) -> Bool {

@@ -2,6 +2,8 @@
 import cli
 import io
 import system { Stdin }
+import ./banner { Banner }
+import ./compact { holds_exactly }
 import ./document { Document }
 import ./duplicates { Policy }
 import ./matrix { Matrix, is_same_matrix }
@@ -142,7 +144,7 @@ fn rewrite(file: cli.FileOrDash, policy: Policy, options: Rewrite) -> u8 {
   claim if not options.drop_zeros { Matrix.drop_zeros never called }
 
   // It writes the matrix that it loaded, which loses its stored zeros just when I ask for that.
-  claim before writer.write(written, _, _) {
+  claim before writer.write(written, _, _, _) {
     last load(file, policy, options.repair) returned original
       and is_same_matrix(written, original.matrix)
       and if options.drop_zeros {
@@ -152,6 +154,7 @@ fn rewrite(file: cli.FileOrDash, policy: Policy, options: Rewrite) -> u8 {
       }
   }
 
+  claim before writer.write(written, used, _, _) { used == compact.choose_form(written) }
   claim if succeeds { writer.write returned _ and writer.write.calls.size == 1 }
 
   if options.out is some(out) and is_same_file(file, out.path()) {
@@ -160,7 +163,7 @@ fn rewrite(file: cli.FileOrDash, policy: Policy, options: Rewrite) -> u8 {
 
   var loaded = load(file, policy, options.repair)
   if options.drop_zeros { loaded.matrix.drop_zeros() }
-  write_out(loaded, options.out?.path())
+  write_out(loaded, compact.choose_form(loaded.matrix), options.out?.path())
   exit_ok
 }
 
@@ -170,12 +173,13 @@ fn is_same_file(input: cli.FileOrDash, out: Path) -> Bool {
   io.stat(out) is some(existing) and existing.is_same_file(redirected)
 }
 
-fn write_out(file: Document, out: Path?) {
+fn write_out(file: Document, form: Banner, out: Path?) {
+  proved require holds_exactly(form, file.matrix)
   proved require are_comments(file.comments)
   claim if succeeds { writer.write returned _ }
   claim if succeeds { writer.write.calls.size == 1 }
 
-  io.save_or_print(out, add => { _ = writer.write(file.matrix, file.comments, add) })
+  io.save_or_print(out, add => { _ = writer.write(file.matrix, form, file.comments, add) })
 }
 
 fn compare(

@@ -1,6 +1,7 @@
 // Tries the whole path from text to text on generated files, against a slow and obvious model. The
 // model keeps a grid of small complex numbers, counted in halves, and calls none of the program.
 import ./banner { Banner, Field, Format }
+import ./compact
 import ./document { Document }
 import ./duplicates { Policy }
 import ./matrix
@@ -201,7 +202,8 @@ fn expected_output(grid: Grid) -> Text {
 
 fn written(file: Document) -> List<u8> {
   var output = List<u8>()
-  _ = writer.write(file.matrix, file.comments, piece => output.extend(piece))
+  form = compact.choose_form(file.matrix)
+  _ = writer.write(file.matrix, form, file.comments, piece => output.extend(piece))
   output
 }
 

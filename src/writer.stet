@@ -1,8 +1,8 @@
-// Writes a matrix as a Matrix Market file, in its most compact form.
+// Writes a matrix as a Matrix Market file, in a form that holds it exactly.
 part proofs/lines
 
 import ./banner { Banner, Field, Format }
-import ./compact { can_hold_value }
+import ./compact { can_hold_value, holds_exactly }
 import ./file_body { Body, is_array_order, spells_entry, spells_value }
 import ./matrix { Matrix, Position, Shape }
 import ./number { Number }
@@ -11,15 +11,18 @@ import ./spelling { Spelling }
 import ./value { Value }
 
 // The result is a record of all that was passed to `add`, which only claims can read.
-pub fn write<E>(a: Matrix, comments: [List<u8>], add: fn([u8]) fails E) -> ProofOnly<List<u8>> {
+pub fn write<E>(
+  a: Matrix,
+  form: Banner,
+  comments: [List<u8>],
+  add: fn([u8]) fails E,
+) -> ProofOnly<List<u8>> {
+  proved require holds_exactly(form, a)
   proved require are_comments(comments)
-  claim if succeeds
-      and compact.choose_form(a) returns chosen
-      and compact.listed_positions(a, chosen.symmetry) returns listed {
-    result.starts_with(chosen.line() + "\n") and lists_entries(Body.of(result), chosen, a, listed)
+  claim if succeeds and compact.listed_positions(a, form.symmetry) returns listed {
+    result.starts_with(form.line() + "\n") and lists_entries(Body.of(result), form, a, listed)
   }
 
-  form = compact.choose_form(a)
   positions = compact.listed_positions(a, form.symmetry)
 
   var sent: ProofOnly<List<u8>> = proof_only([])

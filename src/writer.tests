@@ -5,7 +5,8 @@ import ./samples { file_of }
 fn rewritten(lines: Str) -> Text {
   file = Document.parse(file_of(lines), :reject)
   var output = List<u8>()
-  _ = write(file.matrix, file.comments, piece => output.extend(piece))
+  form = compact.choose_form(file.matrix)
+  _ = write(file.matrix, form, file.comments, piece => output.extend(piece))
   output.utf8_lossy().trim_prefix("%%MatrixMarket matrix ").trim_suffix("\n").replace("\n", "; ")
 }
 
