@@ -8,6 +8,7 @@ import ./document { Document }
 import ./duplicates { Policy }
 import ./matrix { Matrix, is_same_matrix }
 import ./number { Number }
+import ./portable
 import ./report
 import ./source { Invalid, are_comments }
 import ./tally { are_close }
@@ -23,7 +24,7 @@ data Options {
 type Command =
   // report mistakes in files, and their true symmetry, or the nearest by --rel-tol and --abs-tol
   | check(files: Files, Tolerances)
-  // write a file sorted, in its most compact form
+  // write a file sorted, in its most compact form, or for a simple loader by --portable
   | rewrite(file: cli.FileOrDash, Rewrite)
   // tell whether two files hold the same matrix, or close ones by --rel-tol and --abs-tol
   | compare(first: cli.FileOrDash, second: cli.FileOrDash, Compare, Tolerances)
@@ -33,6 +34,7 @@ type Files = List<cli.FileOrDash> where it.size > 0
 data Rewrite {
   out: cli.File?,    // write to this file, and not to standard output
   drop_zeros: Bool,  // leave out explicitly stored zeros
+  portable: Bool,    // write coordinate real general, and refuse a pattern or an imaginary part
   repair: Bool,      // go by the entries, where a wrong header leaves the matrix in doubt
 }
 
@@ -154,7 +156,15 @@ fn rewrite(file: cli.FileOrDash, policy: Policy, options: Rewrite) -> u8 {
       }
   }
 
-  claim before writer.write(written, used, _, _) { used == compact.choose_form(written) }
+  // The form is the portable one just when I ask for it.
+  claim before writer.write(written, used, _, _) {
+    if options.portable {
+      portable.form_for(written) returns expected and used == expected
+    } else {
+      used == compact.choose_form(written)
+    }
+  }
+
   claim if succeeds { writer.write returned _ and writer.write.calls.size == 1 }
 
   if options.out is some(out) and is_same_file(file, out.path()) {
@@ -163,7 +173,15 @@ fn rewrite(file: cli.FileOrDash, policy: Policy, options: Rewrite) -> u8 {
 
   var loaded = load(file, policy, options.repair)
   if options.drop_zeros { loaded.matrix.drop_zeros() }
-  write_out(loaded, compact.choose_form(loaded.matrix), options.out?.path())
+  form = if options.portable {
+    portable.form_for(loaded.matrix) catch reason {
+      fail Trouble { message: "{file.text()}: --portable only writes real values, but {reason}" }
+    }
+  } else {
+    compact.choose_form(loaded.matrix)
+  }
+
+  write_out(loaded, form, options.out?.path())
   exit_ok
 }
 

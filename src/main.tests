@@ -80,7 +80,7 @@ test "a refused rewrite leaves the output file alone" with scenarios {
 }
 
 test "whatever fails, the output file is the old one or the new one" with scenarios {
-  with_tool(() => check_all_or_nothing("rewrite full -o half"))
+  with_tool(() => check_all_or_nothing("rewrite full -o half{each("", " --portable")}"))
 }
 
 test "two commands at once act as if one ran after the other" with scenarios {
@@ -543,5 +543,115 @@ test "both counts group their thousands, and ten are shown" with scenarios {
     compared = run_command("compare long empty --abs-tol 5").stdout
     expect compared.contains(": 1,234 positions differ, 1,230 beyond tolerance\n")
     expect compared.ends_with("\n  (1226, 1): 1226 versus 0\n  and 1220 more\n")
+  })
+}
+
+fn portable_file(lines: Str) -> Text { file_of("coordinate real general; {lines}") }
+
+fn expect_portable(lines: Str, expected: Str, flags: Str = "") {
+  write_file("a.mtx", file_of(lines))
+  expect run_command("rewrite a.mtx --portable {flags}")
+    == CommandResult { stdout: portable_file(expected) }
+}
+
+test "--portable lists both triangles, after the comments" with scenarios {
+  with_tool(() => {
+    expect_portable(
+      "coordinate real symmetric; % from the report; 3 3 4; "
+        + "3 1 0.25D+01; 1 1 4.0E+00; 3 2 -0.10000000000000001; 3 3 1e-30",
+      "% from the report; 3 3 6; 1 1 4; 3 1 2.5; 3 2 -0.10000000000000001; "
+        + "1 3 2.5; 2 3 -0.10000000000000001; 3 3 1e-30",
+    )
+  })
+}
+
+test "--portable spells whole numbers as a real file does" with scenarios {
+  with_tool(() => {
+    expect_portable(
+      "coordinate integer general; 2 2 4; 1 2 100000; 2 2 9007199254740993; 1 1 1500; 2 1 -7",
+      "2 2 4; 1 1 1500; 2 1 -7; 1 2 1e5; 2 2 9007199254740993",
+    )
+  })
+}
+
+test "--portable keeps an array's zeros unless it's asked to drop them" with scenarios {
+  wide = "array real general; 2 3; 1.5; 0.0; -0; 2; 0.001; 0"
+  skew = "array real skew-symmetric; 2 2; 3"
+  with_tool(() => {
+    expect_portable(wide, "2 3 6; 1 1 1.5; 2 1 0; 1 2 0; 2 2 2; 1 3 1e-3; 2 3 0")
+    expect_portable(wide, "2 3 3; 1 1 1.5; 2 2 2; 1 3 1e-3", "--drop-zeros")
+    expect_portable(skew, "2 2 4; 1 1 0; 2 1 3; 1 2 -3; 2 2 0")
+    expect_portable(skew, "2 2 2; 2 1 3; 1 2 -3", "--drop-zeros")
+  })
+}
+
+test "--portable keeps an empty matrix's size" with scenarios {
+  with_tool(() => {
+    expect_portable("array integer general; 0 4", "0 4 0")
+    expect_portable("coordinate complex hermitian; 3 3 0", "3 3 0")
+  })
+}
+
+test "--portable works with standard input, a policy and -o" with scenarios {
+  input = file_of("coordinate real skew-symmetric; 3 3 3; 2 1 0.1; 3 2 -4; 2 1 0.2")
+  expected = portable_file("3 3 4; 2 1 0.3; 1 2 -0.3; 3 2 -4; 2 3 4")
+  command = "rewrite - --portable --duplicates sum"
+  with_tool(() => {
+    expect run_command(command, input: input) == CommandResult { stdout: expected }
+    expect run_command("{command} -o new", input: input) == CommandResult {}
+    expect read_file("new") == expected
+    expect_refusal("rewrite twice --portable", "--duplicates")
+    expect_refusal("rewrite half --portable -o half", "--out")
+  })
+}
+
+test "--portable needs --repair for a matrix that's in doubt" with scenarios {
+  count = "mtx: a.mtx: the header says 3 entries, but the file lists 2\n"
+  with_tool(() => {
+    write_file("a.mtx", file_of("coordinate real symmetric; 2 2 3; 1 1 1; 2 1 5"))
+    expect run_command("rewrite a.mtx --portable") == CommandResult {
+      exit_code: 2,
+      stderr: "{count}mtx: a.mtx: the matrix is in doubt; use --repair to go by the entries\n",
+    }
+
+    expect run_command("rewrite a.mtx --portable --repair")
+      == CommandResult { stdout: portable_file("2 2 3; 1 1 1; 2 1 5; 1 2 5"), stderr: count }
+  })
+}
+
+test "--portable refuses a pattern or an imaginary part, and writes nothing" with scenarios {
+  (lines, reason) = each(
+    ("coordinate pattern symmetric; 2 2 1; 2 1", "a pattern has no values"),
+    ("coordinate pattern general; 2 2 0", "a pattern has no values"),
+    ("coordinate complex general; 2 2 3; 1 2 0 1; 2 1 3 -4; 1 1 5 0", "(2, 1) is 3-4i"),
+    ("array complex hermitian; 2 2; 1 0; 2 1e-999; 3 0", "(2, 1) is 2+1e-999i"),
+  )
+  with_tool(() => {
+    before = read_file("full")
+    for flags in ["", "-o new", "-o full", "--repair --drop-zeros"] {
+      expect run_command("rewrite - --portable {flags}", input: file_of(lines))
+        == trouble("-: --portable only writes real values, but {reason}")
+    }
+
+    expect read_file("new") is none and read_file("full") == before
+  })
+}
+
+test "--portable takes a complex file whose values turn out to be real" with scenarios {
+  with_tool(() => {
+    expect_portable("coordinate complex hermitian; 2 2 1; 2 1 7 -0.0", "2 2 2; 2 1 7; 1 2 7")
+    expect_portable(
+      "coordinate complex general; 1 2 2; 1 2 1 5; 1 2 2 -5",
+      "1 2 1; 1 2 3",
+      "--duplicates sum",
+    )
+  })
+}
+
+test "check and compare refuse --portable" with scenarios {
+  command = each("check half", "compare half half")
+  with_tool(() => {
+    expect_refusal("{command} --portable", "--portable")
+    expect_refusal("--portable {command}", "--portable")
   })
 }

@@ -77,3 +77,8 @@ for command in '' check compare; do
   expect_text out --rel-tol
   expect_text out --abs-tol
 done
+
+for command in '' rewrite; do
+  expect_exit 0 "$PROGRAM" $command --help
+  expect_text out --portable
+done
