@@ -5,6 +5,7 @@ import ./compact
 import ./document { Document }
 import ./duplicates { Policy }
 import ./matrix
+import ./portable
 import ./report
 import ./samples { file_of }
 import ./symmetry { Symmetry }
@@ -200,9 +201,23 @@ fn expected_output(grid: Grid) -> Text {
   File { header, height: grid.height, width: grid.width, rows: best_rows }.text()
 }
 
-fn written(file: Document) -> List<u8> {
+// Returns none if a real file can't hold the grid.
+fn expected_portable_output(grid: Grid) -> Text? {
+  rows = grid.rows()
+  if grid.is_pattern or rows.any(r => r.value.1 != 0) { return none }
+  header = Banner { format: :coordinate, field: :real, symmetry: :general }
+  File { header, height: grid.height, width: grid.width, rows }.text()
+}
+
+fn written(file: Document) -> List<u8> { written_as(file, compact.choose_form(file.matrix)) }
+
+fn written_portably(file: Document) -> List<u8>? {
+  form = portable.form_for(file.matrix) catch _ { return none }
+  written_as(file, form)
+}
+
+fn written_as(file: Document, form: Banner) -> List<u8> {
   var output = List<u8>()
-  form = compact.choose_form(file.matrix)
   _ = writer.write(file.matrix, form, file.comments, piece => output.extend(piece))
   output
 }
@@ -211,6 +226,13 @@ fn expect_round_trip(file: Document) {
   again = Document.parse(written(file), :reject)
   expect again.flaws == [] and again.matrix == file.matrix
   expect written(again) == written(file)
+
+  if written_portably(file) is some(output) {
+    reloaded = Document.parse(output, :reject)
+    expect reloaded.flaws == [] and reloaded.matrix == file.matrix
+    expect reloaded.comments == file.comments
+    expect reloaded.listed_count == file.matrix.entries.size
+  }
 }
 
 test "a rewrite matches the model" (sample: Sample, policy: Policy, drops_zeros: Bool) {
@@ -222,6 +244,7 @@ test "a rewrite matches the model" (sample: Sample, policy: Policy, drops_zeros:
   var file = Document.parse(sample.file().text(), policy)
   if drops_zeros { file.matrix.drop_zeros() }
   expect written(file).utf8_lossy() == expected_output(grid)
+  expect written_portably(file)?.utf8_lossy() == expected_portable_output(grid)
   expect_round_trip(file)
 }
 
@@ -380,6 +403,7 @@ test "a misdescribed file is judged and rewritten as the model says" (
   expect parsed.flaws.is_empty() == (verdict is :sound)
   expect parsed.is_in_doubt() == (verdict is :in_doubt)
   expect written(parsed).utf8_lossy() == expected_output(grid)
+  expect written_portably(parsed)?.utf8_lossy() == expected_portable_output(grid)
   expect_round_trip(parsed)
 }
 

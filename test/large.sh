@@ -23,3 +23,12 @@ cmp expected.mtx half.mtx
 
 "$PROGRAM" compare full.mtx half.mtx > verdict
 grep -qx 'same matrix' verdict
+
+awk -v n=500001 'BEGIN {
+  print "%%MatrixMarket matrix coordinate real general"
+  print n, n, 2 * (n - 1)
+  for (i = 1; i < n; i++) { print i + 1, i, i ".25"; print i, i + 1, i ".25" }
+}' > both.mtx
+
+"$PROGRAM" rewrite half.mtx --portable -o portable.mtx
+cmp both.mtx portable.mtx
