@@ -14,6 +14,9 @@ pub fn choose_form(a: Matrix) -> Banner {
   // No stored entry is lost, changed or made up, even if it's a zero.
   claim is_faithful(a, result.format, result.symmetry)
 
+  // So the writer can be given this form.
+  claim holds_exactly(result, a)
+
   // A matrix is written as general only if none of its symmetries would be faithful.
   claim every other: Symmetry {
     if result.symmetry is :general and other is not :general and has_symmetry(a, other) {
@@ -44,6 +47,7 @@ pub fn choose_form(a: Matrix) -> Banner {
 
 // A file in this form would lose, change and make up nothing.
 pub spec fn holds_exactly(form: Banner, a: Matrix) -> Bool {
+  opaque
   can_hold(form.field, a)
     and has_symmetry(a, form.symmetry)
     and is_faithful(a, form.format, form.symmetry)

@@ -159,9 +159,9 @@ fn rewrite(file: cli.FileOrDash, policy: Policy, options: Rewrite) -> u8 {
   // The form is the portable one just when I ask for it.
   claim before writer.write(written, used, _, _) {
     if options.portable {
-      portable.form_for(written) returns expected and used == expected
+      last portable.form_for(written) returned chosen and used == chosen
     } else {
-      used == compact.choose_form(written)
+      last compact.choose_form(written) returned chosen and used == chosen
     }
   }
 
@@ -223,6 +223,7 @@ fn compare(
     }
   }
 
+  claim before Document.parse(_, used) { used == policy }
   claim before load(_, _, may_repair) { may_repair == options.repair }
   claim before report.tolerant_comparison(shown, one, other) {
     allowed is some(given) and shown.is_between(one, other, given)

@@ -23,6 +23,15 @@ pub fn write<E>(
     result.starts_with(form.line() + "\n") and lists_entries(Body.of(result), form, a, listed)
   }
 
+  // A general file leaves no entry for its reader to fill in.
+  claim if succeeds and form.symmetry is :general {
+    every position, stored in a.entries {
+      any words in Body.of(result).lines {
+        spells_entry(words, form.format, form.field, position, stored)
+      }
+    }
+  }
+
   positions = compact.listed_positions(a, form.symmetry)
 
   var sent: ProofOnly<List<u8>> = proof_only([])
