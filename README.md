@@ -7,7 +7,7 @@ Build it with `stet release -o out/mtx`.
 | Command | What it does | Exit code |
 |-|-|-|
 | `mtx check FILE...` | Reports each file's mistakes, true symmetry and compact form | 0 if all are sound, 1 if one has a mistake |
-| `mtx rewrite FILE [-o OUT] [--drop-zeros]` | Writes the compact form, sorted by column and then row | 0 |
+| `mtx rewrite FILE [-o OUT] [--drop-zeros] [--portable]` | Writes the compact form, or one for a simple loader, sorted by column and then row | 0 |
 | `mtx compare FIRST SECOND` | Compares sizes and values, and shows the first ten differences | 0 if they're the same or within a tolerance, 1 if not |
 
 A file named `-` is standard input, and can be named once. A command that can't do its job exits with 2, or with 141 if its output's reader goes away.
@@ -39,6 +39,20 @@ $ out/mtx rewrite report.mtx --drop-zeros -o small.mtx
 $ out/mtx compare report.mtx small.mtx
 same matrix, though the files store different zeros
 ```
+
+## Files for a simple loader
+`rewrite --portable` always writes `coordinate real general`, with a line for each stored entry in both triangles. Values are spelled as in any real file, so 1500 is `1500` and 100000 is `1e5`. It works with `rewrite`'s other options, and `check` and `compare` refuse it.
+
+```console
+$ out/mtx rewrite small.mtx --portable
+%%MatrixMarket matrix coordinate real general
+3 3 3
+1 1 4
+3 1 2.5
+1 3 2.5
+```
+
+A real file can't hold a pattern, which has no values, or a value whose imaginary part isn't 0. For those it says why, exits with 2 and writes nothing.
 
 ## Tolerances
 `check` and `compare` take `--rel-tol R` and `--abs-tol A`, after the command's name, to tell round-off from real differences. Values x and y are within tolerance if |x - y| <= max(R|x|, R|y|, A), where |x| is the modulus and a value that isn't stored is 0. That's decided exactly, however far apart the exponents are. R and A are spelled as in a file, and one that's left out is 0. Neither can be negative, and R has to be less than 1.
@@ -135,6 +149,8 @@ These hold for every input. `stet prove --list-claims` shows the claims themselv
 
 **Writing a file**
 - After its banner and comments, the output has a true size line, and then one line for each stored entry in the chosen triangle, sorted, and nothing else. Each line spells its entry's exact value, and gives its position or, in an array, stands in its place.
+- With `--portable`, the first line is `%%MatrixMarket matrix coordinate real general`, and every stored entry has its line, in both triangles. Without it, the form is the compact one.
+- The portable form is refused just for a pattern or a matrix with an imaginary part, and then the writer isn't called.
 
 **Tolerances**
 - Two values are taken to be within tolerance just when they meet the rule above. A tolerance of 0 passes no difference, and a relative one alone never passes a nonzero value against 0.
@@ -156,10 +172,10 @@ These hold for every input. `stet prove --list-claims` shows the claims themselv
 
 ### Only tested
 - That well-formed files are accepted, and that a rewritten file reads back as the same matrix.
-- The words of a written banner, for all 32 banners, and that comments are kept.
+- The words of a compact form's banner, for all 32 banners, and that comments are kept.
 - Choosing the shorter notation for a number.
 - Finding the header mistakes that leave no doubt.
 - When `check` shows the nearest symmetry, and that a tolerance leaves the rest of its report, and `compare`'s other answers, as they were.
 - Options, messages, reports, the other exit codes, and saving with `-o`.
 
-The tests compare whole outputs with a plain model, on generated files of up to 3 x 3 in every format, field and symmetry, square or not, with true and false headers. A second model checks the reports under a tolerance, on 5 x 5 matrices. Other tests rewrite files with extreme sizes and exponents, damage files at random, cut the power while `-o` saves, and run the built program on a million entries and a million differences.
+The tests compare whole outputs, compact and portable, with a plain model, on generated files of up to 3 x 3 in every format, field and symmetry, square or not, with true and false headers. A second model checks the reports under a tolerance, on 5 x 5 matrices. Other tests rewrite files with extreme sizes and exponents, damage files at random, cut the power while `-o` saves, and run the built program on a million entries and a million differences.
