@@ -127,7 +127,7 @@ The matrix is held in memory, at about 300 bytes an entry. Rewriting 15 million 
 
 ## What's proved, and what's tested
 ### Proved
-These hold for every input. `stet prove --list-claims` shows the claims themselves.
+These hold for every input. For `check` and `compare`, they cover finding the answers, and printing those is only tested. `stet prove --list-claims` shows the claims themselves.
 
 **Numbers**
 - A word is read as a number just when it follows the grammar in src/spelling.stet and is within the limit on exponents. The number is exactly what the word stands for.
@@ -136,21 +136,21 @@ These hold for every input. `stet prove --list-claims` shows the claims themselv
 
 **Reading a file**
 - If a file is read, its banner and size are the ones written, and each line of data becomes one entry, inside the matrix, with that line's position and exact value. An array's values fill the whole matrix or its listed triangle, in column order.
-- Settling duplicates loses no position and adds none. `sum` leaves the exact total, except in a pattern, `first` and `last` leave that entry's value, and `reject` and `equal` change no value.
+- Settling duplicates loses no position and adds none. `sum` leaves the exact total, or one entry in a pattern. `first` and `last` leave the first or last value listed. `reject` and `equal` change no value.
 - `reject` refuses just the files that have duplicates, and `equal` just those whose duplicates differ. `sum` refuses only where adding a value to the running total passes a limit in NOTES.md. `first` and `last` refuse nothing.
 - The matrix stores just the settled entries, their missing mirrors and a skew-symmetric array's zero diagonal. No mirrors are added if a listed pair disagrees, or if the matrix isn't square.
 - A file is in doubt just when it has a mistake that the table above says needs `--repair`. So one that isn't has the format, the count and the symmetry that its header declares.
 
 **Symmetry and the compact form**
-- The symmetry that's detected holds at every position, and a matrix is called general only if it has no other. The pairs that are picked to show that rule out every symmetry.
-- Symmetric storage is chosen only when every mirrored pair agrees, and always when it's faithful. Expanding the chosen triangle gives back exactly the stored entries, zeros included.
+- The symmetry that's detected holds at every position, and a matrix is called general only if it has no other. For a square, general matrix, the pairs that are given as the reason rule out every symmetry.
+- Symmetric storage is chosen just when every mirrored pair agrees and no stored zero would be added or lost. Expanding the chosen triangle gives back exactly the stored entries.
 - The array format is chosen just for a matrix with no gaps that isn't empty or a pattern. The field is the narrowest that holds every value, so it's integer only if all are whole numbers that fit in 64 bits.
 - The form and the listed positions don't depend on the order in which the entries were stored.
 
 **Writing a file**
 - After its banner and comments, the output has a true size line, and then one line for each stored entry in the chosen triangle, sorted, and nothing else. Each line spells its entry's exact value, and gives its position or, in an array, stands in its place.
 - With `--portable`, the first line is `%%MatrixMarket matrix coordinate real general`, and every stored entry has its line, in both triangles. Without it, the form is the compact one.
-- The portable form is refused just for a pattern or a matrix with an imaginary part, and then the writer isn't called.
+- The portable form is refused just for a pattern or a matrix with an imaginary part, and then no line is written.
 
 **Tolerances**
 - Two values are taken to be within tolerance just when they meet the rule above. A tolerance of 0 passes no difference, and a relative one alone never passes a nonzero value against 0.
@@ -159,20 +159,20 @@ These hold for every input. `stet prove --list-claims` shows the claims themselv
 - Swapping two matrices, or storing the same values another way, changes neither the counts nor the positions picked, in a comparison or under a symmetry.
 
 **The commands**
-- Every command gets the files and flags that were given, and settles duplicates by the chosen policy. Without `--repair`, `rewrite` and `compare` don't use a file that's in doubt.
-- `check` passes a file just when it was read and no mistake was found. Combining several files' exit codes is only tested.
-- A `rewrite` that succeeds has written the matrix that it loaded, once. That loses its stored zeros just with `--drop-zeros`, which changes no value.
+- Every command settles duplicates by the chosen policy. `rewrite` and `compare` read the files that were named, and don't use one that's in doubt without `--repair`.
+- `check` passes a file just when it was read and no mistake was found. That it goes through every file that was named, and exits with the worst code, is only tested.
+- A `rewrite` that succeeds has written the matrix that it loaded, once. Its stored zeros are all kept, or with `--drop-zeros` all left out, which changes no value.
 - Once it has loaded both files, `compare` exits with 0 just when their sizes and all their values match, and both or neither are patterns. With a tolerance, and where neither is a pattern, the values only have to be within it.
 
 ### Where the proofs stop
-- They're about calls that return. They don't rule out a panic or bound time or memory. Indexes and overflow are checked at run time.
-- They begin with the options once parsed and the file's bytes once read, and end with the bytes that the writer passes to its `send` function, and the exit code that `run` gives to `main`.
-- They don't say that a well-formed file's lines are accepted, only what they mean if they are. So that a whole rewritten file can be read again is only tested.
-- They rest on this project's own definitions of a number's spelling, a file's lines (src/source.stet and src/file_body.stet) and the symmetries (src/symmetry.stet). Where a definition calls the code, as for a mirror's value or a gap's, that code has its own claim. The definitions haven't been compared with another Matrix Market reader.
+- They don't rule out a crash, or limit time or memory. Indexes and overflow are checked at run time.
+- They begin once the options are parsed and the file's bytes are read. They end once the output's lines and the exit code are chosen, so they don't show that those reach your file or your shell.
+- They say what a file's lines mean if they're accepted, but not that a well-formed file is accepted, even one that `rewrite` wrote.
+- They rest on this project's own definitions of a number's spelling, a file's lines (src/source.stet and src/file_body.stet) and the symmetries (src/symmetry.stet). Those haven't been compared with another Matrix Market reader.
 
 ### Only tested
 - That well-formed files are accepted, and that a rewritten file reads back as the same matrix.
-- The words of a compact form's banner, for all 32 banners, and that comments are kept.
+- That a compact file's banner names the form that it's written in, for all 32 banners, and that comments are kept.
 - Choosing the shorter notation for a number.
 - Finding the header mistakes that leave no doubt.
 - When `check` shows the nearest symmetry, and that a tolerance leaves the rest of its report, and `compare`'s other answers, as they were.
