@@ -20,3 +20,27 @@ Each of these was seen, and follows README.md or NOTES.md, but could hurt a user
 6. **A stranger's comment is copied with its control codes,** even to a terminal. That includes a lone CR, so a loader that takes CR for a line break would read the comment `% a<CR>9 9 0` as a comment and a false size line.
 7. **`-o` replaces an input that comes through a pipe.** `cat k | mtx rewrite - --portable -o k` overwrites `k`, though `< k` is refused.
 8. **A sum near its limit is slow.** `1 1 1e-99999`, followed by 20,000 lines of `1 1 1`, is 120 KB and takes 12 seconds with `--duplicates sum`. 100,000 values across quadruple precision's range take 1 second, so only a contrived file should meet this.
+
+## 2027-01-08, at 1c607bd
+One bug was found, in what's reported. No matrix was read or written otherwise than README.md says. In the inputs, `;` is a line break, and the banner is shortened.
+
+### Bug: a bad diagonal hides that a file mixes both triangles
+- **Input:** `coordinate real skew-symmetric; 3 3 3; 1 1 5; 2 1 1; 1 3 2`, given to `check` or to `rewrite --repair`.
+- **Right answer:** Report both that the diagonal rules out the symmetry, and that both triangles are used with mirrors missing. README.md lists the two under "Wrong headers", and says "Each of these is reported". The second is what warns that this may be a general matrix, whose mirrors shouldn't be filled in.
+- **What it did:** Both problems that it names are about (1, 1). The report is the same, byte for byte, as for the file with `3 1 -2` as its last line, which uses one triangle. `--repair` then adds -1 at (1, 2) and -2 at (3, 1), with no word about the triangles. With `1 1 0`, it does say "the file uses both triangles".
+- **Also:** Round-off is enough to hide it, as in `coordinate complex hermitian; 3 3 3; 1 1 4 1e-17; 2 1 1 2; 1 3 5 6`. Both files still need `--repair`.
+
+### What was tried
+- 12,000 generated files of coordinate lines, with several header mistakes at once and every policy for duplicates, against a separate model of README.md's table. The matrices and exit codes all matched. Besides the bug, a file that isn't square and says hermitian isn't also told that it's not complex, which does no harm.
+- The same files gave the same answers from `check` and `rewrite --repair` as the build before `--portable` (1b32220).
+- Repeated, empty and misplaced options. File names with line breaks, invalid bytes or 255 characters. Fifteen more paths for `-o` that lead to or near the input. 5,000 files in one `check`.
+- A pipe that stalls for 70 seconds, non-blocking pipes, a terminal, 4.6 GB of input, an input replaced during a run, and a size limit met while saving.
+- Words that resemble numbers, such as `1,5`, `0x1p3`, `1.#INF` and `1+2i`, which were all refused.
+- Half a million positions chosen to upset a hash or a sort, 3 million comments, doubles written out exactly, and complex values of a million digits each took under 4 seconds. Two contrived inputs were slower: 500,000 duplicates of a position that holds a million digits took 9, and 90,000 differences under a tolerance of 10,000 digits took 19.
+
+### For the owner to decide
+These were seen and follow README.md or NOTES.md, but could hurt a user. They add to the eight above.
+
+9. **`--duplicates sum` doesn't add the two halves of a symmetric pair.** `coordinate real symmetric; 2 2 2; 2 1 1; 1 2 1` gives 1 at both positions, with exit 0. If those lines are two contributions to be assembled, the user wants 2. The warning only says that (1, 2) isn't below the diagonal. Should `sum` say that it counted the pair once?
+10. **A sign inside a value is taken for an exponent, however short.** `coordinate real general; 3 3 1; 2 1 1.5-2` is `ok`, and the value is 0.015, where a loader that uses `scanf` would read 1.5. Fortran leaves out the letter only before three digits. Should a shorter exponent with no letter be reported?
+11. **`--portable` writes values that no double can hold, without a warning.** `coordinate real general; 2 2 2; 2 1 1e400; 1 2 1e-400` is written exactly, but a simple loader would get infinity and 0, or fail. Should it warn?
