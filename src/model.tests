@@ -8,6 +8,7 @@ import ./matrix
 import ./portable
 import ./report
 import ./samples { file_of }
+import ./source { Invalid }
 import ./symmetry { Symmetry }
 import ./writer
 
@@ -407,6 +408,18 @@ test "a misdescribed file is judged and rewritten as the model says" (
   expect_round_trip(parsed)
 }
 
+// Tries every place where a banner could start.
+fn has_banner(comment: [u8]) -> Bool {
+  for start in 0..comment.size {
+    rest = comment[start..].utf8_lossy().lower_ascii()
+    if rest.words().list() is ["%matrixmarket", "matrix", "coordinate" | "array", ..] {
+      return true
+    }
+  }
+
+  false
+}
+
 test "comments anywhere are kept in order, and spacing changes nothing" (
   sample: Sample,
   remarks: List<List<u8>?>,
@@ -419,11 +432,7 @@ test "comments anywhere are kept in order, and spacing changes nothing" (
     some(some(remark)) = remarks.get(index) else continue
     comment = concat(["%", remark.replace("\n", ""), "."])
 
-    // NOTES.md says that this is a banner, and the next test has those.
-    lowered = comment.utf8_lossy().lower_ascii()
-    if lowered.words().list() is ["%%matrixmarket", "matrix", "coordinate" | "array", ..] {
-      continue
-    }
+    if has_banner(comment) { continue }  // The next tests have those.
 
     input.append(concat([space, comment, ending]))
     comments.append(concat([comment, "\n"]))
@@ -434,17 +443,62 @@ test "comments anywhere are kept in order, and spacing changes nothing" (
   expect written(Document.parse(input, :last)) == concat([first_line, "\n", comments, body])
 }
 
+// What a file ends with.
+type Ending = line_break | data | comment
+
 test "any two files that are joined are refused at the join" (
   first: Sample,
+  remark: List<u8>,
   second: Sample,
   policy: Policy,
 ) {
-  start = first.file().text()
+  whole = first.file().text()
+  start = match each(Ending.all) {
+    :line_break => concat([whole])
+    :data => concat([whole.trim_suffix("\n")])
+    :comment => concat([whole, "%", remark.replace("\n", "")])
+  }
+
   rest = second.file().text()
-  joined = start + each(rest, rest.lower_ascii(), " {rest}", "\u{feff}{rest}")
-  _ = Document.parse(joined, policy) catch mistake { expect mistake.line == start.lines().size + 1 }
+  joined = concat([start, each(rest, rest.lower_ascii(), " {rest}", "\u{feff}{rest}", rest[1..])])
+  _ = Document.parse(joined, policy) catch mistake {
+    expect mistake.line == start.count(byte => byte == '\n') + 1
+  }
 
   expect Document.parse(joined, policy) fails _
+}
+
+// Each list has words that belong at that place in a banner, and near misses.
+const banner_words: List<List<Text>> = [
+  ["%MatrixMarket", "%%matrixmarket", "%MATRIXMARKET", "MatrixMarket", "%MatrixMarkets"],
+  ["matrix", "MATRIX", "matrixes", "a matrix"],
+  ["coordinate", "Array", "arrays", ""],
+]
+
+const gaps: List<Text> = [" ", "\t", " \r ", "  ", ""]
+
+data Phrase { before: List<u8>, words: [(u8, u8); 3] }
+
+test "a comment below the size line is refused just when it holds a banner" (phrases: [Phrase; 2]) {
+  var comment: List<u8> = ['%']
+  for phrase in phrases {
+    comment.extend(phrase.before.replace("\n", ""))
+    for place, (word, gap) in phrase.words {
+      comment.extend(banner_words[place][Int(word) % banner_words[place].size])
+      comment.extend(gaps[Int(gap) % gaps.size])
+    }
+  }
+
+  input =
+    concat([file_of(each("coordinate real general; 3 3 0", "array real general; 0 0")), comment])
+  if has_banner(comment) {
+    expect Document.parse(input, :reject) fails Invalid {
+      line: 3,
+      reason: "a second matrix begins here",
+    }
+  } else {
+    expect Document.parse(input, :reject).comments == [concat([comment.trim()])]
+  }
 }
 
 // Tools that keep a file's comments may keep its old banner among them.
