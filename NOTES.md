@@ -15,6 +15,7 @@
 9. Swapping the two files, or storing a matrix another way, changes neither the counts nor the positions listed.
 10. "Same matrix", the `symmetry:` line and whatever `rewrite` writes stay exact, whatever the tolerance.
 11. A file that's written with `--portable` has the banner `coordinate real general` and a true size line, and leaves no mirror for my loader to fill in.
+12. The size line of a second file with a banner, as README.md defines one, never becomes an entry.
 
 ## Other rules
 - An array stores every position, even the implied diagonal of a skew-symmetric one, and `--portable` lists them all. In the compact form, an array stays an array unless zeros are dropped from it, and a coordinate file becomes one only if it stores every position.
@@ -33,7 +34,6 @@
 - If several symmetries fit, the order of choice is symmetric, skew-symmetric, Hermitian. The exception is an array of zeros, which is shortest as skew-symmetric.
 - A header that's true but wider than it need be, such as general for a symmetric matrix, isn't a mistake.
 - Comments are kept in order, without the spaces around them, and are all written after the banner. Blank lines, CR LF, a byte-order mark and any case in the banner are accepted.
-- A file holds one matrix. Another banner, which is a line that starts with `%%MatrixMarket matrix` and a format, is refused below the size line, even with `--repair`, and is a comment above it.
 - `-o` replaces its file all at once, and refuses to name the input, even one that's given by `< FILE`. It can't tell which file is behind a pipe or `<>`. If it's interrupted, a hidden temporary file stays beside the output until the next save.
 - A tolerance is spelled as a value in a file is, with the same limit on its exponent, so -0 is allowed. The limits on a sum don't apply to a difference.
 - Under a tolerance, the counts of what differs and of what's beyond it group their thousands by commas. The number in `and 1234 more` never does.

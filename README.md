@@ -121,6 +121,8 @@ Each of these is reported. Where one leaves the matrix in doubt, `rewrite` and `
 
 Anything else is refused with its line number, such as an index outside the matrix, an array with the wrong number of values, a NaN, or a second matrix in the same file.
 
+Below the size line, a comment is a second banner if it holds, anywhere and in any case, `%MatrixMarket` and then the words `matrix` and a format. That's refused even with `--repair`. Above the size line it's only a comment. A second file with no such banner can't be told from extra entries.
+
 A file that's cut inside its last value, as from `1.5e-10` to `1.5e-1`, can't be told from a sound one.
 
 The matrix is held in memory, at about 300 bytes an entry. Rewriting 15 million entries (580 MB) took 16 seconds.
@@ -173,6 +175,7 @@ These hold for every input. For `check` and `compare`, they cover finding the an
 ### Only tested
 - That well-formed files are accepted, and that a rewritten file reads back as the same matrix.
 - That a compact file's banner names the form that it's written in, for all 32 banners, and that comments are kept.
+- Finding a second banner, and so refusing files that were joined.
 - Choosing the shorter notation for a number.
 - Finding the header mistakes that leave no doubt.
 - When `check` shows the nearest symmetry, and that a tolerance leaves the rest of its report, and `compare`'s other answers, as they were.

@@ -101,7 +101,7 @@ pub fn Source.next_line(edit self) -> Line? {
     raw = try @next_raw()
     if raw.starts_with("%") {
       // As a comment, a banner would hide that the next size line isn't an entry.
-      if @has_read_data and begins_matrix(raw) {
+      if @has_read_data and holds_banner(raw) {
         fail Invalid { line: @line_number, reason: "a second matrix begins here" }
       }
 
@@ -115,10 +115,22 @@ pub fn Source.next_line(edit self) -> Line? {
   }
 }
 
-// A banner counts here even if its field or symmetry is misspelled.
-fn begins_matrix(line: [u8]) -> Bool {
-  text = line.utf8_lossy().lower_ascii()
-  text.words().list() is ["%%matrixmarket", "matrix", "coordinate" | "array", ..]
+// A banner may start anywhere, even inside a word, since a file that's joined to another may end in
+// a comment with no line break. It counts even if its field or symmetry is misspelled.
+fn holds_banner(comment: [u8]) -> Bool {
+  var two_back = comment[..0], one_back = comment[..0]
+  for word in comment.words() {
+    if two_back.ends_with_no_case_ascii("%MatrixMarket")
+        and one_back.equals_no_case_ascii("matrix")
+        and (word.equals_no_case_ascii("coordinate") or word.equals_no_case_ascii("array")) {
+      return true
+    }
+
+    two_back = one_back
+    one_back = word
+  }
+
+  false
 }
 
 pub fn Line.invalid(self, reason: Str) -> Invalid { Invalid { line: @number, reason } }
