@@ -692,3 +692,27 @@ test "a banner above the size line is kept as a comment, and so is part of one" 
       == CommandResult { stdout: file_of("{above}; {unmarked}; {unfinished}; 3 3 1; 2 1 0.5") }
   })
 }
+
+test "a pair that disagrees says how many mirrors it leaves out" with scenarios {
+  lines = "3 3 3; 2 1 0.3; 3 1 5; 1 2 0.30000000000000004"
+  problems = """
+    mtx: a.mtx: the header says symmetric, but line 5 lists (1, 2), which isn't below the diagonal
+    mtx: a.mtx: the header says symmetric, but (2, 1) disagrees with (1, 2), so 1 mirror is left out
+
+    """
+  with_tool(() => {
+    write_file("a.mtx", file_of("coordinate real symmetric; {lines}"))
+    expect run_command("rewrite a.mtx --repair")
+      == CommandResult { stdout: file_of("coordinate real general; {lines}"), stderr: problems }
+    expect run_command("compare a.mtx half --repair").stderr == problems
+  })
+}
+
+test "the count of mirrors takes in zeros but not duplicates, and has no commas" with scenarios {
+  var lines = "coordinate real symmetric; 1202 1202 1203; 2 1 1; 1 2 2; 3 1 0"
+  for row in 3..=1202 { lines.add("; {row} 1 0") }
+  with_tool(() => {
+    expect run_command("check - --duplicates equal", input: file_of(lines)).stdout
+      .contains(" but (2, 1) disagrees with (1, 2), so 1200 mirrors are left out\n")
+  })
+}
