@@ -7,7 +7,7 @@ import ./duplicates { Policy }
 import ./matrix
 import ./portable
 import ./report
-import ./samples { file_of }
+import ./samples { at, file_of }
 import ./source { Invalid }
 import ./symmetry { Symmetry }
 import ./writer
@@ -236,6 +236,17 @@ fn expect_round_trip(file: Document) {
   }
 }
 
+// This goes by the matrix that was read, whatever the reason that it has no mirrors.
+fn expect_no_silent_loss(file: Document) {
+  (shape, stored) = (file.matrix.shape, file.matrix.entries)
+  if file.declared.symmetry is :general or shape.rows != shape.columns { return }
+
+  lost = stored.count((position, _) => not stored.has(at(position.column, position.row)))
+  told = file.flaws.map(found => "{found}").filter(problem => problem.ends_with(" left out"))
+  ending = if lost == 1 { " 1 mirror is left out" } else { " {lost} mirrors are left out" }
+  expect told.size == min(lost, 1) and told.all(problem => problem.ends_with(ending))
+}
+
 test "a rewrite matches the model" (sample: Sample, policy: Policy, drops_zeros: Bool) {
   grid = sample.grid(policy, drops_zeros) else {
     expect Document.parse(sample.file().text(), policy) fails _
@@ -286,7 +297,9 @@ test "a file with extreme sizes and values is rewritten faithfully" (
     if is_complex { lines.add(" {parts[1].0}D{parts[1].1}") }
   }
 
-  expect_round_trip(Document.parse(file_of(lines), :last))
+  file = Document.parse(file_of(lines), :last)
+  expect_no_silent_loss(file)
+  expect_round_trip(file)
 }
 
 type Verdict = sound | misdescribed | in_doubt
@@ -376,12 +389,8 @@ fn File.read_under(self, banner: Banner, count: Int, policy: Policy) -> (Grid, V
   (grid, if is_misnamed { :misdescribed } else { by_symmetry })
 }
 
-test "a misdescribed file is judged and rewritten as the model says" (
-  sample: Sample,
-  mistakes: [Mistake?; 3],
-  policy: Policy,
-) {
-  var file = sample.file(), count = file.rows.size
+fn expect_judged_as_modeled(take file: File, mistakes: [Mistake?], policy: Policy) {
+  var count = file.rows.size
   var banner = Banner { ..file.header, symmetry: each(Symmetry.all) }
   for mistake in mistakes {
     match mistake {
@@ -405,7 +414,55 @@ test "a misdescribed file is judged and rewritten as the model says" (
   expect parsed.is_in_doubt() == (verdict is :in_doubt)
   expect written(parsed).utf8_lossy() == expected_output(grid)
   expect written_portably(parsed)?.utf8_lossy() == expected_portable_output(grid)
+  expect_no_silent_loss(parsed)
   expect_round_trip(parsed)
+}
+
+test "a misdescribed file is judged and rewritten as the model says" (
+  sample: Sample,
+  mistakes: [Mistake?; 3],
+  policy: Policy,
+) {
+  expect_judged_as_modeled(sample.file(), mistakes, policy)
+}
+
+// What a file lists of a pair. On the diagonal, both halves are the same position.
+type Pairing = neither | lower | upper | agreeing | opposite
+
+// A sample seldom breaks its symmetry in two ways at once, so this draws each pair by itself.
+data Patchwork { field: Field, symmetry: Symmetry, pairs: [(Pairing, Halves, Halves); 6] }
+
+fn Patchwork.file(self) -> File {
+  var rows = List<Row>()
+  for index, (row, column) in [(2, 0), (1, 1), (1, 0), (0, 0), (2, 1), (2, 2)] {
+    (pairing, real, imaginary) = @pairs[index]
+    value: (Int, Int) = (real, if @field is :complex { imaginary } else { 0 })
+    lower = Row { row, column, value }
+    upper = Row { row: column, column: row, value: across(@symmetry, value) }
+    rows.append(match pairing {
+      :neither => []
+      :lower => [lower]
+      :upper => [upper]
+      :agreeing => [upper, lower]
+      :opposite => [lower, Row { ..upper, value: across(:skew, upper.value) }]
+    })
+  }
+
+  if @field is :pattern {
+    for edit entry in rows { entry.value = (2, 0) }
+  }
+
+  header = Banner { format: :coordinate, field: @field, symmetry: @symmetry }
+  File { header, height: 3, width: 3, rows }
+}
+
+test "so is one that breaks its symmetry in several ways" (
+  patchwork: Patchwork,
+  mistakes: [Mistake?; 2],
+) {
+  var file = patchwork.file()
+  if each(false, true) { file.rows.append(copy file.rows.first_items(2)) }
+  expect_judged_as_modeled(file, mistakes, each(Policy.first, Policy.sum))
 }
 
 // Tries every place where a banner could start.
@@ -537,5 +594,6 @@ test "a damaged file is refused, or else is described and rewritten faithfully" 
 
   file = Document.parse(input, policy) catch _ { return }
   expect report.summary("a", file, none).starts_with("a: ok\n") == file.flaws.is_empty()
+  expect_no_silent_loss(file)
   expect_round_trip(file)
 }
