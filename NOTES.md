@@ -16,6 +16,7 @@
 10. "Same matrix", the `symmetry:` line and whatever `rewrite` writes stay exact, whatever the tolerance.
 11. A file that's written with `--portable` has the banner `coordinate real general` and a true size line, and leaves no mirror for my loader to fill in.
 12. The size line of a second file with a banner, as README.md defines one, never becomes an entry.
+13. Whenever a pair that disagrees leaves mirrors out, I'm told how many.
 
 ## Other rules
 - An array stores every position, even the implied diagonal of a skew-symmetric one, and `--portable` lists them all. In the compact form, an array stays an array unless zeros are dropped from it, and a coordinate file becomes one only if it stores every position.
@@ -37,4 +38,5 @@
 - `-o` replaces its file all at once, and refuses to name the input, even one that's given by `< FILE`. It can't tell which file is behind a pipe or `<>`. If it's interrupted, a hidden temporary file stays beside the output until the next save.
 - A tolerance is spelled as a value in a file is, with the same limit on its exponent, so -0 is allowed. The limits on a sum don't apply to a difference.
 - Under a tolerance, the counts of what differs and of what's beyond it group their thousands by commas. The number in `and 1234 more` never does.
+- The count of mirrors that are left out has no commas.
 - A diagonal position is its own mirror, so it's off by twice its value under skew symmetry, and by twice its imaginary part under Hermitian symmetry.

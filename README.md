@@ -119,6 +119,8 @@ Each of these is reported. Where one leaves the matrix in doubt, `rewrite` and `
 | a number of entries | there are more or fewer | as listed | yes |
 | a field or a format | the lines have another's form | as that other | yes |
 
+A pair that disagrees also says how many mirrors are left out, if any, as in `(2, 1) disagrees with (1, 2), so 1 mirror is left out`. That counts the listed positions whose mirror isn't listed, once duplicates are settled, and includes stored zeros.
+
 Anything else is refused with its line number, such as an index outside the matrix, an array with the wrong number of values, a NaN, or a second matrix in the same file.
 
 Below the size line, a comment is a second banner if it holds, anywhere and in any case, `%MatrixMarket` and then the words `matrix` and a format. That's refused even with `--repair`. Above the size line it's only a comment. A second file with no such banner can't be told from extra entries.

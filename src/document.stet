@@ -65,7 +65,7 @@ pub fn Document.parse(contents: [u8], policy: Policy) -> Document {
   if mirror_flaw is some(found) { flaws.push(found) }
 
   // A pair that disagrees shows that the file is really a general one, which implies nothing.
-  if mirror_flaw is not some(:pair_disagrees(_, _)) {
+  if mirror_flaw is not some(:pair_disagrees(_, _, _)) {
     mirrors.expand(edit entries, actual.symmetry)
   }
 

@@ -28,7 +28,7 @@ test "the upper triangle leaves no doubt, and nor do both if they agree" (policy
 test "if a listed pair disagrees, the file is read as general" {
   file = parsed("coordinate real symmetric; 3 3 3; 2 1 5; 1 2 6; 3 1 7")
   expect file.matrix == matrix_of([(2, 1, "5"), (1, 2, "6"), (3, 1, "7")])
-  expect file.flaws.last() == :pair_disagrees(:symmetric, at(2, 1)) and file.is_in_doubt()
+  expect file.flaws.last() == :pair_disagrees(:symmetric, at(2, 1), 1) and file.is_in_doubt()
 }
 
 test "a mixture of triangles is mirrored, but in doubt" {

@@ -12,14 +12,14 @@ pub type Flaw =
   | not_square(declared: Symmetry, shape: Shape)
   | outside_triangle(declared: Symmetry, line: Int, position: Position)
   | partly_mirrored(declared: Symmetry, unpaired: Position)
-  | pair_disagrees(declared: Symmetry, position: Position)
+  | pair_disagrees(declared: Symmetry, position: Position, mirrors_left_out: Int)
   | bad_diagonal(declared: Symmetry, position: Position)
 
 // Returns true if the file may be damaged, or may mean another matrix than its entries show.
 pub fn Flaw.leaves_doubt(self) -> Bool {
   match self {
     :wrong_format(_, _) | :wrong_count(_, _) | :wrong_field(_, _) | :not_square(_, _) => true
-    :partly_mirrored(_, _) | :pair_disagrees(_, _) | :bad_diagonal(_, _) => true
+    :partly_mirrored(_, _) | :pair_disagrees(_, _, _) | :bad_diagonal(_, _) => true
     :not_an_integer(_) | :hermitian_but_not_complex | :outside_triangle(_, _, _) => false
   }
 }
@@ -43,12 +43,21 @@ pub Flaw is Shown {
         "{declared.word}, but line {line} lists {position}, which isn't below the diagonal"
       :partly_mirrored(declared, unpaired) =>
         "{declared.word}, but the file uses both triangles, and lists {unpaired} without its mirror"
-      :pair_disagrees(declared, position) =>
+      :pair_disagrees(declared, position, count) =>
         "{declared.word}, but {position} disagrees with {declared.mirror(position)}"
+          + left_out(count)
       :bad_diagonal(declared, position) =>
         "{declared.word}, but the value at {position} rules that out"
     }
 
     "the header says {mismatch}"
+  }
+}
+
+fn left_out(mirror_count: Int) -> Text {
+  match mirror_count {
+    0 => ""
+    1 => ", so 1 mirror is left out"
+    else => ", so {mirror_count} mirrors are left out"
   }
 }

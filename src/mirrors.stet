@@ -71,28 +71,45 @@ pub spec fn casts_doubt_on(listed: Map<Position, Value>, symmetry: Symmetry) -> 
   symmetry is not :general and (has_bad_pair(listed, symmetry) or has_bad_diagonal or is_mixture)
 }
 
+// What's found by looking up each listed entry's mirror, which is slow enough to do just once.
+data Survey {
+  conflicts: List<Position> = [],
+  first_unpaired: Position? = none,
+  unpaired_count: Int = 0,
+}
+
+fn Survey.of(listed: Map<Position, Value>, declared: Symmetry) -> Survey {
+  var found = Survey {}
+  for position, own in listed {
+    if listed.get(declared.mirror(position)) is some(across) {
+      if across != declared.mirror_value(own) { found.conflicts.push(position) }
+    } else {
+      if found.first_unpaired is none { found.first_unpaired = position }
+      found.unpaired_count += 1
+    }
+  }
+
+  found
+}
+
 // Returns the strongest evidence that the listed entries give against the declared symmetry.
 pub fn find_flaw(listed: Map<Position, Value>, declared: Symmetry) -> Flaw? {
   claim (result is not none) == casts_doubt_on(listed, declared)
-  claim (result is some(:pair_disagrees(_, _))) == has_bad_pair(listed, declared)
+  claim (result is some(:pair_disagrees(_, _, _))) == has_bad_pair(listed, declared)
   claim if result is some(found) { found.leaves_doubt() }
 
   if declared is :general { return none }
 
-  conflicts = listed.filter_map((position, own) => {
-    across = try listed.get(declared.mirror(position))
-    if across != declared.mirror_value(own) { some(position) } else { none }
-  })
-
-  if conflicts.first_where(position => not position.is_diagonal()) is some(position) {
-    return :pair_disagrees(declared, position)
+  survey = Survey.of(listed, declared)
+  if survey.conflicts.first_where(position => not position.is_diagonal()) is some(position) {
+    return :pair_disagrees(declared, position, survey.unpaired_count)
   }
 
-  if conflicts.first() is some(position) { return :bad_diagonal(declared, position) }
+  if survey.conflicts.first() is some(position) { return :bad_diagonal(declared, position) }
 
   // Either triangle is clear enough, and so is the whole matrix. A mixture may be a general matrix.
   uses_both_triangles = listed.any((position, _) => position.row < position.column)
     and listed.any((position, _) => position.row > position.column)
   if not uses_both_triangles { return none }
-  :partly_mirrored(declared, try unpaired(listed, declared).first())
+  :partly_mirrored(declared, try survey.first_unpaired)
 }
