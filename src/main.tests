@@ -716,3 +716,46 @@ test "the count of mirrors takes in zeros but not duplicates, and has no commas"
       .contains(" but (2, 1) disagrees with (1, 2), so 1200 mirrors are left out\n")
   })
 }
+
+test "a bad diagonal doesn't hide that both triangles are used" with scenarios {
+  expected = """
+    a.mtx: misdescribed, and needs --repair
+      problem:       the header says skew-symmetric, but line 3 lists (1, 1), which isn't below the diagonal
+      problem:       the header says skew-symmetric, but the value at (1, 1) rules that out
+      problem:       the header says skew-symmetric, but the file uses both triangles, and lists (2, 1) without its mirror
+      header:        coordinate real skew-symmetric
+      size:          3 x 3
+      listed:        3 entries, 0 duplicates
+      expanded:      5 entries, 0 stored zeros
+      symmetry:      general, as (2, 1) is 1 but (1, 2) is -1, while (1, 1) is 5
+      compact form:  coordinate integer general, 5 entries
+
+    """
+  with_tool(() => {
+    write_file("a.mtx", file_of("coordinate real skew-symmetric; 3 3 3; 1 1 5; 2 1 1; 1 3 2"))
+    expect run_command("check a.mtx") == CommandResult { exit_code: 1, stdout: expected }
+  })
+}
+
+test "a pair that disagrees doesn't hide a bad diagonal" with scenarios {
+  lines = "coordinate real skew-symmetric; 3 3 6; 2 1 1; 1 2 3; 3 1 4; 3 1 2; 3 2 0; 3 3 7"
+  expected = """
+    a.mtx: misdescribed, and needs --repair
+      problem:       the header says skew-symmetric, but line 4 lists (1, 2), which isn't below the diagonal
+      problem:       the header says skew-symmetric, but (2, 1) disagrees with (1, 2), so 2 mirrors are left out
+      problem:       the header says skew-symmetric, but the value at (3, 3) rules that out
+      header:        coordinate real skew-symmetric
+      size:          3 x 3
+      listed:        6 entries, 1 duplicate
+      expanded:      5 entries, 1 stored zero
+      symmetry:      general, as (2, 1) is 1 but (1, 2) is 3
+      compact form:  coordinate integer general, 5 entries
+      without zeros: coordinate integer general, 4 entries
+
+    """
+  with_tool(() => {
+    write_file("a.mtx", file_of(lines))
+    expect run_command("check a.mtx --duplicates sum")
+      == CommandResult { exit_code: 1, stdout: expected }
+  })
+}
