@@ -389,6 +389,83 @@ fn File.read_under(self, banner: Banner, count: Int, policy: Policy) -> (Grid, V
   (grid, if is_misnamed { :misdescribed } else { by_symmetry })
 }
 
+fn Row.place(self) -> Text { "({@row + 1}, {@column + 1})" }
+
+// Returns what follows "the header says" in each problem of a file that can be read, in order.
+fn File.problems_under(self, banner: Banner, count: Int, policy: Policy) -> List<Text> {
+  (format, declared) = (@header.format, banner.symmetry)
+  is_square = @height == @width
+  field: Field = match @header.field {
+    _ if @rows.is_empty() => banner.field
+    :integer | :real => if banner.field is :integer { :integer } else { :real }
+    :pattern | :complex => @header.field
+  }
+
+  var problems = List<Text>()
+  if banner.format != format {
+    problems.push("{banner.format.name}, but the size line is in {format.name} form")
+  }
+
+  if declared is not :general and not is_square {
+    problems.push("{declared.word}, but a {@height} x {@width} matrix isn't square")
+  }
+
+  if banner.field != field {
+    problems.push("{banner.field.name}, but the file lists {field.name} entries")
+  }
+
+  non_integer = @rows.find_where(r => r.spelling is not :plain or r.value.0 % 2 != 0)
+  if field is :integer and non_integer is some(index) {
+    problems.push("integer, but the value on line {index + 3} isn't written as one")
+  }
+
+  if format is :coordinate and count != @rows.size {
+    problems.push("{count.with_noun("entry", "entries")}, but the file lists {@rows.size}")
+  }
+
+  if declared is :general or not is_square { return problems }
+  if declared is :hermitian and field is not :complex {
+    problems.push("hermitian, but the entries aren't complex")
+  }
+
+  placed = @placed_as(declared) else panic("the file can be read")
+  problems + placed.breaches_of(declared, policy).map(breach => "{declared.word}, but {breach}")
+}
+
+// Each breach names the first position in the file that shows it.
+fn File.breaches_of(self, declared: Symmetry, policy: Policy) -> List<Text> {
+  grid = @grid(policy) else panic("the file can be read")
+  settled = grid.rows()
+  rows = @rows.flat_map(r => settled.filter(s => s.row == r.row and s.column == r.column))
+  wrong = rows.filter(r => grid.mirror_of(r) is some(value) and value != across(declared, r.value))
+  bad_pair = wrong.first_where(r => r.row != r.column)
+
+  var breaches = List<Text>()
+  stray = rows.find_where(r => r.row < r.column or (r.row == r.column and declared is :skew))
+  if stray is some(index) {
+    breaches.push("line {index + 3} lists {rows[index].place()}, which isn't below the diagonal")
+  }
+
+  if bad_pair is some(half) {
+    lost = settled.count(r => grid.mirror_of(r) is none)
+    loss = ["", ", so 1 mirror is left out", ", so {lost} mirrors are left out"][min(lost, 2)]
+    breaches.push("{half.place()} disagrees with ({half.column + 1}, {half.row + 1}){loss}")
+  }
+
+  if wrong.first_where(r => r.row == r.column) is some(entry) {
+    breaches.push("the value at {entry.place()} rules that out")
+  }
+
+  uses_both = rows.any(r => r.row < r.column) and rows.any(r => r.row > r.column)
+  if bad_pair is none
+      and uses_both
+      and rows.first_where(r => grid.mirror_of(r) is none) is some(lone) {
+    breaches.push("the file uses both triangles, and lists {lone.place()} without its mirror")
+  }
+
+  breaches
+}
+
 fn expect_judged_as_modeled(take file: File, mistakes: [Mistake?], policy: Policy) {
   var count = file.rows.size
   var banner = Banner { ..file.header, symmetry: each(Symmetry.all) }
@@ -412,6 +489,8 @@ fn expect_judged_as_modeled(take file: File, mistakes: [Mistake?], policy: Polic
   parsed = Document.parse(text, policy)
   expect parsed.flaws.is_empty() == (verdict is :sound)
   expect parsed.is_in_doubt() == (verdict is :in_doubt)
+  expect parsed.flaws.map(found => "{found}")
+    == file.problems_under(banner, count, policy).map(problem => "the header says {problem}")
   expect written(parsed).utf8_lossy() == expected_output(grid)
   expect written_portably(parsed)?.utf8_lossy() == expected_portable_output(grid)
   expect_no_silent_loss(parsed)
