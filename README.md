@@ -119,7 +119,7 @@ Each of these is reported. Where one leaves the matrix in doubt, `rewrite` and `
 | a number of entries | there are more or fewer | as listed | yes |
 | a field or a format | the lines have another's form | as that other | yes |
 
-A pair that disagrees also says how many mirrors are left out, if any, as in `(2, 1) disagrees with (1, 2), so 1 mirror is left out`. That counts the listed positions whose mirror isn't listed, once duplicates are settled, and includes stored zeros.
+A pair that disagrees also says how many mirrors are left out, if any, as in `(2, 1) disagrees with (1, 2), so 1 mirror is left out`. That counts the listed positions whose mirror isn't listed, once duplicates are settled, and includes stored zeros. The pair is reported first, then the diagonal, and then the use of both triangles, except that where a pair disagrees its count takes the place of that last line.
 
 Anything else is refused with its line number, such as an index outside the matrix, an array with the wrong number of values, a NaN, or a second matrix in the same file.
 

@@ -60,12 +60,10 @@ pub fn Document.parse(contents: [u8], policy: Policy) -> Document {
   listed_count = listed.entries.size
   duplicate_count = listed_count - entries.size
 
-  var flaws = listed.flaws
-  mirror_flaw = mirrors.find_flaw(entries, actual.symmetry)
-  if mirror_flaw is some(found) { flaws.push(found) }
+  mirror_flaws = mirrors.find_flaws(entries, actual.symmetry)
 
   // A pair that disagrees shows that the file is really a general one, which implies nothing.
-  if mirror_flaw is not some(:pair_disagrees(_, _, _)) {
+  if not mirror_flaws.any(found => found is :pair_disagrees(_, _, _)) {
     mirrors.expand(edit entries, actual.symmetry)
   }
 
@@ -97,7 +95,7 @@ pub fn Document.parse(contents: [u8], policy: Policy) -> Document {
     matrix: Matrix.new(shape, is_pattern, entries),
     listed_count,
     duplicate_count,
-    flaws,
+    flaws: listed.flaws + mirror_flaws,
   }
 }
 

@@ -71,16 +71,20 @@ pub spec fn casts_doubt_on(listed: Map<Position, Value>, symmetry: Symmetry) -> 
   symmetry is not :general and (has_bad_pair(listed, symmetry) or has_bad_diagonal or is_mixture)
 }
 
-// What's found by looking up each listed entry's mirror, which is slow enough to do just once.
+// What one pass over the listed entries shows. Looking up their mirrors is too slow to repeat.
 data Survey {
   conflicts: List<Position> = [],
   first_unpaired: Position? = none,
   unpaired_count: Int = 0,
+  uses_upper: Bool = false,
+  uses_lower: Bool = false,
 }
 
 fn Survey.of(listed: Map<Position, Value>, declared: Symmetry) -> Survey {
   var found = Survey {}
   for position, own in listed {
+    if position.row < position.column { found.uses_upper = true }
+    if position.row > position.column { found.uses_lower = true }
     if listed.get(declared.mirror(position)) is some(across) {
       if across != declared.mirror_value(own) { found.conflicts.push(position) }
     } else {
@@ -92,24 +96,33 @@ fn Survey.of(listed: Map<Position, Value>, declared: Symmetry) -> Survey {
   found
 }
 
-// Returns the strongest evidence that the listed entries give against the declared symmetry.
-pub fn find_flaw(listed: Map<Position, Value>, declared: Symmetry) -> Flaw? {
-  claim (result is not none) == casts_doubt_on(listed, declared)
-  claim (result is some(:pair_disagrees(_, _, _))) == has_bad_pair(listed, declared)
-  claim if result is some(found) { found.leaves_doubt() }
+// Returns each kind of evidence that the listed entries give against the declared symmetry.
+pub fn find_flaws(listed: Map<Position, Value>, declared: Symmetry) -> List<Flaw> {
+  claim (result.size > 0) == casts_doubt_on(listed, declared)
+  claim (any found in result { found is :pair_disagrees(_, _, _) })
+    == has_bad_pair(listed, declared)
+  claim every found in result { found.leaves_doubt() }
 
-  if declared is :general { return none }
+  var flaws = List<Flaw>()
+  if declared is :general { return flaws }
 
   survey = Survey.of(listed, declared)
-  if survey.conflicts.first_where(position => not position.is_diagonal()) is some(position) {
-    return :pair_disagrees(declared, position, survey.unpaired_count)
+  bad_pair = survey.conflicts.first_where(position => not position.is_diagonal())
+  if bad_pair is some(position) {
+    flaws.push(:pair_disagrees(declared, position, survey.unpaired_count))
   }
 
-  if survey.conflicts.first() is some(position) { return :bad_diagonal(declared, position) }
+  if survey.conflicts.first_where(position => position.is_diagonal()) is some(position) {
+    flaws.push(:bad_diagonal(declared, position))
+  }
+
+  // The file will be read as general, so it no longer matters which triangles it uses.
+  if bad_pair is not none { return flaws }
 
   // Either triangle is clear enough, and so is the whole matrix. A mixture may be a general matrix.
-  uses_both_triangles = listed.any((position, _) => position.row < position.column)
-    and listed.any((position, _) => position.row > position.column)
-  if not uses_both_triangles { return none }
-  :partly_mirrored(declared, try survey.first_unpaired)
+  if survey.uses_upper and survey.uses_lower and survey.first_unpaired is some(position) {
+    flaws.push(:partly_mirrored(declared, position))
+  }
+
+  flaws
 }
