@@ -759,3 +759,49 @@ test "a pair that disagrees doesn't hide a bad diagonal" with scenarios {
       == CommandResult { exit_code: 1, stdout: expected }
   })
 }
+
+test "sum says that it counts a pair's halves once, and needs no --repair" with scenarios {
+  problems = """
+    mtx: a.mtx: the header says symmetric, but line 4 lists (1, 2), which isn't below the diagonal
+    mtx: a.mtx: the header says symmetric, but both halves of 1 pair are listed, and sum counts each pair once
+
+    """
+  once = file_of("coordinate integer symmetric; 2 2 1; 2 1 1")
+  with_tool(() => {
+    write_file("a.mtx", file_of("coordinate real symmetric; 2 2 2; 2 1 1; 1 2 1"))
+    expect run_command("rewrite a.mtx --duplicates sum")
+      == CommandResult { stdout: once, stderr: problems }
+    expect run_command("compare a.mtx - --duplicates sum", input: once)
+      == CommandResult { stdout: "same matrix\n", stderr: problems }
+  })
+}
+
+test "halves are paired once their duplicates are added up" with scenarios {
+  lines = "coordinate real symmetric; 3 3 6; 1 1 4; 2 1 0.5; 2 1 1; 1 2 1.5; 3 1 2; 1 3 2"
+  expected = """
+    a.mtx: misdescribed
+      problem:       the header says symmetric, but line 6 lists (1, 2), which isn't below the diagonal
+      problem:       the header says symmetric, but both halves of 2 pairs are listed, and sum counts each pair once
+      header:        coordinate real symmetric
+      size:          3 x 3
+      listed:        6 entries, 1 duplicate
+      expanded:      5 entries, 0 stored zeros
+      symmetry:      symmetric
+      compact form:  coordinate real symmetric, 3 entries
+
+    """
+  with_tool(() => {
+    write_file("a.mtx", file_of(lines))
+    expect run_command("check a.mtx --duplicates sum")
+      == CommandResult { exit_code: 1, stdout: expected }
+  })
+}
+
+test "the count of pairs takes in zeros, and has no commas" with scenarios {
+  var lines = "coordinate real skew-symmetric; 1201 1201 2400"
+  for row in 2..=1201 { lines.add("; {row} 1 0; 1 {row} 0") }
+  with_tool(() => {
+    expect run_command("check - --duplicates sum", input: file_of(lines)).stdout
+      .contains(" but both halves of 1200 pairs are listed, and sum counts each pair once\n")
+  })
+}
