@@ -432,7 +432,7 @@ fn File.problems_under(self, banner: Banner, count: Int, policy: Policy) -> List
   problems + placed.breaches_of(declared, policy).map(breach => "{declared.word}, but {breach}")
 }
 
-// Each breach names the first position in the file that shows it.
+// A breach names the first position in the file that shows it.
 fn File.breaches_of(self, declared: Symmetry, policy: Policy) -> List<Text> {
   grid = @grid(policy) else panic("the file can be read")
   settled = grid.rows()
@@ -461,6 +461,12 @@ fn File.breaches_of(self, declared: Symmetry, policy: Policy) -> List<Text> {
       and uses_both
       and rows.first_where(r => grid.mirror_of(r) is none) is some(lone) {
     breaches.push("the file uses both triangles, and lists {lone.place()} without its mirror")
+  }
+
+  pairs = settled.count(r => r.row != r.column and grid.mirror_of(r) is not none) / 2
+  if policy is :sum and not grid.is_pattern and bad_pair is none and pairs > 0 {
+    noun = if pairs == 1 { "pair" } else { "pairs" }
+    breaches.push("both halves of {pairs} {noun} are listed, and sum counts each pair once")
   }
 
   breaches
