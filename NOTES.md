@@ -39,5 +39,5 @@
 - A tolerance is spelled as a value in a file is, with the same limit on its exponent, so -0 is allowed. The limits on a sum don't apply to a difference.
 - Under a tolerance, the counts of what differs and of what's beyond it group their thousands by commas. The number in `and 1234 more` never does.
 - A matrix that isn't square is told so, and nothing else about its header's symmetry.
-- The count of mirrors that are left out has no commas.
+- The counts of mirrors that are left out, and of pairs that `sum` counts once, have no commas.
 - A diagonal position is its own mirror, so it's off by twice its value under skew symmetry, and by twice its imaginary part under Hermitian symmetry.

@@ -104,6 +104,8 @@ Every command takes `--duplicates POLICY`, for a position that's listed more tha
 | `sum` | Adds the values exactly. |
 | `first`, `last` | Keeps the one that's listed first, or last. |
 
+Where a square file's header has a symmetry, the two halves of a pair aren't duplicates, so `sum` doesn't add them. It says so in a last problem, such as `both halves of 2 pairs are listed, and sum counts each pair once`, which takes in pairs of zeros and doesn't itself call for `--repair`. That isn't given for a pattern, or if a pair disagrees.
+
 ## Wrong headers
 Each of these is reported. Where one leaves the matrix in doubt, `rewrite` and `compare` go on only with `--repair`.
 

@@ -53,14 +53,14 @@ pub fn Document.parse(contents: [u8], policy: Policy) -> Document {
   is_pattern = actual.field is :pattern
 
   // A pattern has no values to add up.
-  var entries =
-    duplicates.merge(listed.entries, if is_pattern and policy is :sum { :first } else { policy })
+  used_policy: Policy = if is_pattern and policy is :sum { :first } else { policy }
+  var entries = duplicates.merge(listed.entries, used_policy)
   prove every position, _ in entries { shape.contains(position) }
 
   listed_count = listed.entries.size
   duplicate_count = listed_count - entries.size
 
-  mirror_flaws = mirrors.find_flaws(entries, actual.symmetry)
+  mirror_flaws = mirrors.find_flaws(entries, actual.symmetry, is_summed: used_policy is :sum)
 
   // A pair that disagrees shows that the file is really a general one, which implies nothing.
   if not mirror_flaws.any(found => found is :pair_disagrees(_, _, _)) {

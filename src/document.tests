@@ -19,10 +19,14 @@ test "a skew-symmetric array stores zeros on its diagonal" {
 }
 
 test "the upper triangle leaves no doubt, and nor do both if they agree" (policy: Policy) {
-  body = each("3 3 1; 1 2 -5", "3 3 2; 1 2 -5; 2 1 5")
+  has_both = each(false, true)
+  body = if has_both { "3 3 2; 1 2 -5; 2 1 5" } else { "3 3 1; 1 2 -5" }
   file = parsed("coordinate real skew-symmetric; {body}", policy)
   expect file.matrix == matrix_of([(2, 1, "5"), (1, 2, "-5")])
-  expect file.flaws == [:outside_triangle(:skew, 3, at(1, 2))] and not file.is_in_doubt()
+
+  var expected: List<Flaw> = [:outside_triangle(:skew, 3, at(1, 2))]
+  if has_both and policy is :sum { expected.push(:halves_not_added(:skew, 1)) }
+  expect file.flaws == expected and not file.is_in_doubt()
 }
 
 test "if a listed pair disagrees, the file is read as general" {

@@ -14,6 +14,7 @@ pub type Flaw =
   | partly_mirrored(declared: Symmetry, unpaired: Position)
   | pair_disagrees(declared: Symmetry, position: Position, mirrors_left_out: Int)
   | bad_diagonal(declared: Symmetry, position: Position)
+  | halves_not_added(declared: Symmetry, pair_count: Int)
 
 // Returns true if the file may be damaged, or may mean another matrix than its entries show.
 pub fn Flaw.leaves_doubt(self) -> Bool {
@@ -21,6 +22,7 @@ pub fn Flaw.leaves_doubt(self) -> Bool {
     :wrong_format(_, _) | :wrong_count(_, _) | :wrong_field(_, _) | :not_square(_, _) => true
     :partly_mirrored(_, _) | :pair_disagrees(_, _, _) | :bad_diagonal(_, _) => true
     :not_an_integer(_) | :hermitian_but_not_complex | :outside_triangle(_, _, _) => false
+    :halves_not_added(_, _) => false
   }
 }
 
@@ -48,6 +50,9 @@ pub Flaw is Shown {
           + left_out(count)
       :bad_diagonal(declared, position) =>
         "{declared.word}, but the value at {position} rules that out"
+      :halves_not_added(declared, count) =>
+        "{declared.word}, but both halves of {count} {if count == 1 { "pair" } else { "pairs" }} "
+          + "are listed, and sum counts each pair once"
     }
 
     "the header says {mismatch}"

@@ -1,5 +1,5 @@
 // Fills in the mirror entries that a symmetric, skew-symmetric or Hermitian file implies.
-import ./flaw { Flaw }
+import ./flaw { Flaw, any_leaves_doubt }
 import ./matrix { Position }
 import ./symmetry { Symmetry, pair_agrees }
 import ./value { Value }
@@ -76,6 +76,7 @@ data Survey {
   conflicts: List<Position> = [],
   first_unpaired: Position? = none,
   unpaired_count: Int = 0,
+  pair_count: Int = 0,  // These are off the diagonal, and have both halves listed.
   uses_upper: Bool = false,
   uses_lower: Bool = false,
 }
@@ -87,6 +88,7 @@ fn Survey.of(listed: Map<Position, Value>, declared: Symmetry) -> Survey {
     if position.row > position.column { found.uses_lower = true }
     if listed.get(declared.mirror(position)) is some(across) {
       if across != declared.mirror_value(own) { found.conflicts.push(position) }
+      if position.row > position.column { found.pair_count += 1 }
     } else {
       if found.first_unpaired is none { found.first_unpaired = position }
       found.unpaired_count += 1
@@ -96,12 +98,13 @@ fn Survey.of(listed: Map<Position, Value>, declared: Symmetry) -> Survey {
   found
 }
 
-// Returns each kind of evidence that the listed entries give against the declared symmetry.
-pub fn find_flaws(listed: Map<Position, Value>, declared: Symmetry) -> List<Flaw> {
-  claim (result.size > 0) == casts_doubt_on(listed, declared)
+// Returns each kind of evidence that the listed entries give against the declared symmetry. If
+// duplicates were summed, it also tells of the pairs whose halves weren't.
+pub fn find_flaws(listed: Map<Position, Value>, declared: Symmetry, is_summed: Bool) -> List<Flaw> {
+  claim any_leaves_doubt(result) == casts_doubt_on(listed, declared)
   claim (any found in result { found is :pair_disagrees(_, _, _) })
     == has_bad_pair(listed, declared)
-  claim every found in result { found.leaves_doubt() }
+  claim every found in result { found.leaves_doubt() or found is :halves_not_added(_, _) }
 
   var flaws = List<Flaw>()
   if declared is :general { return flaws }
@@ -116,12 +119,16 @@ pub fn find_flaws(listed: Map<Position, Value>, declared: Symmetry) -> List<Flaw
     flaws.push(:bad_diagonal(declared, position))
   }
 
-  // The file will be read as general, so it no longer matters which triangles it uses.
+  // The file will be read as general, where triangles and pairs mean nothing.
   if bad_pair is not none { return flaws }
 
   // Either triangle is clear enough, and so is the whole matrix. A mixture may be a general matrix.
   if survey.uses_upper and survey.uses_lower and survey.first_unpaired is some(position) {
     flaws.push(:partly_mirrored(declared, position))
+  }
+
+  if is_summed and survey.pair_count > 0 {
+    flaws.push(:halves_not_added(declared, survey.pair_count))
   }
 
   flaws
