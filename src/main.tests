@@ -805,3 +805,14 @@ test "the count of pairs takes in zeros, and has no commas" with scenarios {
       .contains(" but both halves of 1200 pairs are listed, and sum counts each pair once\n")
   })
 }
+
+test "a refusal says which exponent may be too large" with scenarios {
+  reason = "'1.5e-1000000000000000000' has an exponent beyond 10^18, "
+    + "as written or at its last nonzero digit"
+  with_tool(() => {
+    write_file("far.mtx", file_of("coordinate real general; 1 1 1; 1 1 1.5e-1000000000000000000"))
+    expect run_command("check far.mtx")
+      == CommandResult { exit_code: 1, stdout: "far.mtx: can't be read: line 3: {reason}\n" }
+    expect run_command("rewrite far.mtx") == trouble("far.mtx: line 3: {reason}")
+  })
+}
