@@ -63,6 +63,32 @@ test "the limit is on the place of the last nonzero digit" {
   expect Number.parse(each("1e1000000000000000001", "1.5e-1000000000000000000")) fails :out_of_range
 }
 
+test "a refusal for an exponent gives a reason that's true of the word" (
+  zeros: u8,
+  places: u8,
+  margin: i8,
+) {
+  limit = i128(1_000_000_000_000_000_000)
+  written = each(limit, -limit, 10 * limit, -10 * limit) + margin
+  (significand, last_digit) = each(
+    ("7{"0".repeat(zeros)}", written + zeros),
+    ("0.{"0".repeat(places)}7{"0".repeat(zeros)}", written - places - 1),
+    ("0.0", i128(0)),
+  )
+
+  _ = Number.parse("{significand}e{written}") catch e {
+    // Unless it says otherwise, "an exponent" is the one that's written.
+    names_last_digit = e.reason.contains("at its last nonzero digit")
+    names_written = e.reason.contains("as written") or not names_last_digit
+    expect e.reason.starts_with("has an exponent beyond 10^18")
+    expect (names_written and not -limit <= written <= limit)
+      or (names_last_digit and not -limit <= last_digit <= limit)
+    return
+  }
+
+  expect -limit <= last_digit <= limit
+}
+
 test "a number prints in the shorter notation" {
   word = each(
     "0",
