@@ -25,7 +25,7 @@ pub type Number { coefficient: Integer, exponent: Exponent }
 pub table Unreadable | reason: Str {
   malformed          | "isn't a decimal number"
   not_finite         | "isn't finite, so it has no exact decimal value"
-  out_of_range       | "has an exponent beyond 10^18"
+  out_of_range       | "has an exponent beyond 10^18, as written or at its last nonzero digit"
 }
 
 pub fn Number.zero() -> Number {
