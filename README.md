@@ -146,6 +146,8 @@ These hold for every input. For `check` and `compare`, they cover finding the an
 - `reject` refuses just the files that have duplicates, and `equal` just those whose duplicates differ. `sum` refuses only where adding a value to the running total passes a limit in NOTES.md. `first` and `last` refuse nothing.
 - The matrix stores just the settled entries, their missing mirrors and a skew-symmetric array's zero diagonal. No mirrors are added if a listed pair disagrees, or if the matrix isn't square.
 - A file is in doubt just when it has a mistake that the table above says needs `--repair`. So one that isn't has the format, the count and the symmetry that its header declares.
+- In a square file whose header has a symmetry, a pair that disagrees and a bad diagonal are each found, whatever else is wrong. Where no pair disagrees, so are a mixture of triangles and the pairs that `sum` counts once, with their number.
+- If the matrix from such a file lacks a mirror, a pair that disagrees was found, with the true count of mirrors that are left out.
 
 **Symmetry and the compact form**
 - The symmetry that's detected holds at every position, and a matrix is called general only if it has no other. For a square, general matrix, the pairs that are given as the reason rule out every symmetry.
@@ -181,8 +183,9 @@ These hold for every input. For `check` and `compare`, they cover finding the an
 - That a compact file's banner names the form that it's written in, for all 32 banners, and that comments are kept.
 - Finding a second banner, and so refusing files that were joined.
 - Choosing the shorter notation for a number.
-- Finding the header mistakes that leave no doubt.
+- Finding the header mistakes that leave no doubt, and giving a wrong format, field, count or shape each its own problem.
+- The order of the problems, and the positions that they name.
 - When `check` shows the nearest symmetry, and that a tolerance leaves the rest of its report, and `compare`'s other answers, as they were.
 - Options, messages, reports, the other exit codes, and saving with `-o`.
 
-The tests compare whole outputs, compact and portable, with a plain model, on generated files of up to 3 x 3 in every format, field and symmetry, square or not, with true and false headers. A second model checks the reports under a tolerance, on 5 x 5 matrices. Other tests rewrite files with extreme sizes and exponents, damage files at random, cut the power while `-o` saves, and run the built program on a million entries and a million differences.
+The tests compare whole outputs, compact and portable, and every problem that's reported, with a plain model, on generated files of up to 3 x 3 in every format, field and symmetry, square or not, with true and false headers. A second model checks the reports under a tolerance, on 5 x 5 matrices. Other tests rewrite files with extreme sizes and exponents, damage files at random, cut the power while `-o` saves, and run the built program on a million entries and a million differences.

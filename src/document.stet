@@ -5,7 +5,7 @@ import ./file_body { Body }
 import ./flaw { Flaw, any_leaves_doubt }
 import ./listing { Listing }
 import ./matrix { Matrix, Position }
-import ./mirrors { casts_doubt_on, expanded_at, has_bad_pair }
+import ./mirrors { casts_doubt_on, count_unpaired, expanded_at, has_bad_pair }
 import ./source { are_comments }
 import ./symmetry { has_symmetry }
 import ./value { Value }
@@ -33,6 +33,18 @@ pub fn Document.parse(contents: [u8], policy: Policy) -> Document {
       and is_matrix_of(result.matrix, file, merged)
       and result.is_in_doubt()
         == (any_leaves_doubt(file.flaws) or casts_doubt_on(merged, file.actual.symmetry))
+  }
+
+  // Every flaw that was found is passed on.
+  claim if succeeds
+      and Listing.parse(contents) returns file
+      and duplicates.merge(file.entries, policy_for(file, policy)) returns merged
+      and mirrors.find_flaws(
+        merged,
+        file.actual.symmetry,
+        policy_for(file, policy) is :sum,
+      ) returns found {
+    result.flaws == file.flaws + found
   }
 
   // Unless I let one duplicate overrule another, every value that I listed is where I put it.
@@ -96,6 +108,22 @@ pub fn Document.parse(contents: [u8], policy: Policy) -> Document {
     listed_count,
     duplicate_count,
     flaws: listed.flaws + mirror_flaws,
+  }
+}
+
+// A square matrix whose header has a symmetry never lacks a mirror unless I'm told how many it
+// lacks.
+pub proof fn lost_mirrors_are_counted(contents: [u8], policy: Policy, position: Position) {
+  claim if Document.parse(contents, policy) returns parsed
+      and Listing.parse(contents) returns file
+      and duplicates.merge(file.entries, policy_for(file, policy)) returns merged
+      and file.declared.symmetry is not :general
+      and file.shape.rows == file.shape.columns
+      and parsed.matrix.entries.has(position)
+      and not parsed.matrix.entries.has(position.transposed()) {
+    any found in parsed.flaws {
+      found is :pair_disagrees(_, _, count) and count == count_unpaired(merged) and count > 0
+    }
   }
 }
 

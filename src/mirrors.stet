@@ -59,16 +59,33 @@ pub spec fn has_bad_pair(listed: Map<Position, Value>, symmetry: Symmetry) -> Bo
   }
 }
 
-// The listed entries rule the symmetry out, or could just as well be a general matrix's.
-pub spec fn casts_doubt_on(listed: Map<Position, Value>, symmetry: Symmetry) -> Bool {
-  has_bad_diagonal = any position, own in listed {
+spec fn has_bad_diagonal(listed: Map<Position, Value>, symmetry: Symmetry) -> Bool {
+  any position, own in listed {
     position.row == position.column and not pair_agrees(symmetry, own.exact(), own.exact())
   }
+}
 
-  is_mixture = (any position, _ in listed { position.row < position.column })
+// Both triangles are used, and some mirror is missing.
+spec fn is_mixture(listed: Map<Position, Value>) -> Bool {
+  (any position, _ in listed { position.row < position.column })
     and (any position, _ in listed { position.row > position.column })
     and (any position, _ in listed { not listed.has(position.transposed()) })
-  symmetry is not :general and (has_bad_pair(listed, symmetry) or has_bad_diagonal or is_mixture)
+}
+
+// The listed entries rule the symmetry out, or could just as well be a general matrix's.
+pub spec fn casts_doubt_on(listed: Map<Position, Value>, symmetry: Symmetry) -> Bool {
+  symmetry is not :general
+    and (has_bad_pair(listed, symmetry) or has_bad_diagonal(listed, symmetry) or is_mixture(listed))
+}
+
+pub spec fn count_unpaired(listed: Map<Position, Value>) -> Int {
+  listed.keys().count(position => not listed.has(position.transposed()))
+}
+
+// The pairs off the diagonal that have both halves listed.
+spec fn count_pairs(listed: Map<Position, Value>) -> Int {
+  listed.keys()
+    .count(position => position.row > position.column and listed.has(position.transposed()))
 }
 
 // What one pass over the listed entries shows. Looking up their mirrors is too slow to repeat.
@@ -82,6 +99,19 @@ data Survey {
 }
 
 fn Survey.of(listed: Map<Position, Value>, declared: Symmetry) -> Survey {
+  proved require declared is not :general
+  claim result.unpaired_count == count_unpaired(listed) and result.pair_count == count_pairs(listed)
+  claim result.uses_upper == any position, _ in listed { position.row < position.column }
+  claim result.uses_lower == any position, _ in listed { position.row > position.column }
+  claim (result.first_unpaired is none)
+    == every position, _ in listed { listed.has(position.transposed()) }
+  claim every position: Position {
+    result.conflicts.has(position)
+      == (listed.get(position) is some(own)
+        and listed.get(position.transposed()) is some(across)
+        and not pair_agrees(declared, own.exact(), across.exact()))
+  }
+
   var found = Survey {}
   for position, own in listed {
     if position.row < position.column { found.uses_upper = true }
@@ -105,6 +135,22 @@ pub fn find_flaws(listed: Map<Position, Value>, declared: Symmetry, is_summed: B
   claim (any found in result { found is :pair_disagrees(_, _, _) })
     == has_bad_pair(listed, declared)
   claim every found in result { found.leaves_doubt() or found is :halves_not_added(_, _) }
+
+  // No mistake hides another, except where the file is read as general.
+  spec is_mirrored = declared is not :general and not has_bad_pair(listed, declared)
+  claim (any found in result { found is :bad_diagonal(_, _) }) == has_bad_diagonal(listed, declared)
+  claim (any found in result { found is :partly_mirrored(_, _) })
+    == (is_mirrored and is_mixture(listed))
+  claim (any found in result { found is :halves_not_added(_, _) })
+    == (is_mirrored and is_summed and count_pairs(listed) > 0)
+
+  claim every found in result {
+    match found {
+      :pair_disagrees(_, _, count) => count == count_unpaired(listed)
+      :halves_not_added(_, count) => count == count_pairs(listed)
+      else => true
+    }
+  }
 
   var flaws = List<Flaw>()
   if declared is :general { return flaws }
