@@ -32,3 +32,13 @@ awk -v n=500001 'BEGIN {
 
 "$PROGRAM" rewrite half.mtx --portable -o portable.mtx
 cmp both.mtx portable.mtx
+
+# Both counts in a problem are given in full.
+sed '1s/general/symmetric/' full.mtx > halves.mtx
+"$PROGRAM" rewrite halves.mtx --duplicates sum -o once.mtx 2> problems
+cmp expected.mtx once.mtx
+grep -q 'both halves of 500000 pairs are listed, and sum counts each pair once$' problems
+
+{ cat expected.mtx; echo '1 2 9'; } > disagreeing.mtx
+"$PROGRAM" rewrite disagreeing.mtx --repair -o general.mtx 2> problems
+grep -q '(2, 1) disagrees with (1, 2), so 499999 mirrors are left out$' problems
