@@ -533,11 +533,13 @@ fn Patchwork.file(self) -> File {
     })
   }
 
+  // A pattern's lines can't show a sign, so its values are all 1, and stay so if they're flipped.
+  var header = Banner { format: :coordinate, field: @field, symmetry: @symmetry }
   if @field is :pattern {
+    header.symmetry = :symmetric
     for edit entry in rows { entry.value = (2, 0) }
   }
 
-  header = Banner { format: :coordinate, field: @field, symmetry: @symmetry }
   File { header, height: 3, width: 3, rows }
 }
 
