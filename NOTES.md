@@ -1,7 +1,7 @@
 # Notes
 
 ## Open questions about the spec
-- Should `--portable` take a pattern, or a matrix with an imaginary part? A real file could hold them only by making up ones or by losing that part, which rule 1 forbids, so both are refused. If the loader needs them, that calls for an option that asks for the change by name.
+None.
 
 ## Rules that always hold
 1. A rewritten file holds my matrix exactly. No value is rounded, moved, lost or made up.
