@@ -554,7 +554,7 @@ test "so is one that breaks its symmetry in several ways" (
 
 // Tries every place where a banner could start.
 fn has_banner(comment: [u8]) -> Bool {
-  for start in 0..comment.size {
+  for start in comment.find_all_bytes("%") {
     rest = comment[start..].utf8_lossy().lower_ascii()
     if rest.words().list() is ["%matrixmarket", "matrix", "coordinate" | "array", ..] {
       return true
