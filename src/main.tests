@@ -816,3 +816,137 @@ test "a refusal says which exponent may be too large" with scenarios {
     expect run_command("rewrite far.mtx") == trouble("far.mtx: line 3: {reason}")
   })
 }
+
+test "sum has nothing to say of a pattern's halves" with scenarios {
+  expected = """
+    a.mtx: misdescribed
+      problem:       the header says symmetric, but line 4 lists (1, 2), which isn't below the diagonal
+      header:        coordinate pattern symmetric
+      size:          3 x 3
+      listed:        4 entries, 1 duplicate
+      expanded:      3 entries, 0 stored zeros
+      symmetry:      symmetric
+      compact form:  coordinate pattern symmetric, 2 entries
+
+    """
+  with_tool(() => {
+    write_file("a.mtx", file_of("coordinate pattern symmetric; 3 3 4; 2 1; 1 2; 2 1; 3 3"))
+    expect run_command("check a.mtx --duplicates sum")
+      == CommandResult { exit_code: 1, stdout: expected }
+  })
+}
+
+test "check counts a skew-symmetric array's diagonal as stored zeros" with scenarios {
+  expected = """
+    a.mtx: ok
+      header:        array real skew-symmetric
+      size:          3 x 3
+      listed:        3 entries, 0 duplicates
+      expanded:      9 entries, 5 stored zeros
+      symmetry:      skew-symmetric
+      compact form:  array real skew-symmetric, 3 entries
+      without zeros: coordinate real skew-symmetric, 2 entries
+
+    """
+  with_tool(() => {
+    write_file("a.mtx", file_of("array real skew-symmetric; 3 3; 1.5; 0; -2"))
+    expect run_command("check a.mtx") == CommandResult { stdout: expected }
+  })
+}
+
+test "rewrite finds a symmetry behind duplicates, Fortran's spellings and CR LF" with scenarios {
+  lines = "3 3 4; 1 2 9 9; 2 1 .15D+01 -2; 1 2 1.5 0.2+001; 3 3 1000 0"
+  input = file_of("coordinate complex general; % from a report; {lines}").replace("\n", "\r\n")
+  with_tool(() => {
+    write_file("a.mtx", input)
+    expect run_command("rewrite a.mtx --duplicates last") == CommandResult {
+      stdout: file_of(
+        "coordinate complex hermitian; % from a report; 3 3 2; 2 1 1.5 -2; 3 3 1e3 0"
+      ),
+    }
+  })
+}
+
+test "without a tolerance, compare lists differences by column and then row" with scenarios {
+  expected = """
+    different matrices: 11 positions differ
+      (1, 1): 1 versus 0
+      (3, 1): 3 versus 0
+      (4, 1): 4 versus 0
+      (1, 2): 5 versus 0
+      (2, 2): 6 versus 0
+      (3, 2): 7 versus 0
+      (4, 2): 8 versus 0
+      (1, 3): 9 versus 0
+      (2, 3): 10 versus 0
+      (3, 3): 11 versus 0
+      and 1 more
+
+    """
+  with_tool(() => {
+    write_file(
+      "a.mtx",
+      file_of("array integer general; 4 3; 1; 2; 3; 4; 5; 6; 7; 8; 9; 10; 11; 12"),
+    )
+    write_file("b.mtx", file_of("coordinate real general; 4 3 1; 2 1 2.0"))
+    expect run_command("compare a.mtx b.mtx") == CommandResult { exit_code: 1, stdout: expected }
+  })
+}
+
+test "no tolerance passes a difference between patterns" with scenarios {
+  with_tool(() => {
+    write_file("a.mtx", file_of("coordinate pattern general; 2 2 1; 2 1"))
+    write_file("b.mtx", file_of("coordinate pattern symmetric; 2 2 1; 2 1"))
+    expect run_command("compare a.mtx b.mtx --abs-tol 9")
+      == different("1 position differs\n  (1, 2): 0 versus 1")
+  })
+}
+
+test "under a tolerance, equal matrices are still the same and not just close" with scenarios {
+  input = file_of("coordinate real symmetric; 2 2 1; 2 1 .25")
+  with_tool(() => {
+    write_file("a.mtx", file_of("array real general; 2 2; 0; 0.25; 25e-2; 0"))
+    expect run_command("compare a.mtx - --rel-tol 0.5", input: input)
+      == CommandResult { stdout: "same matrix, though the files store different zeros\n" }
+  })
+}
+
+test "a Hermitian header on a matrix that isn't square gets no word on its field" with scenarios {
+  expected = """
+    a.mtx: misdescribed, and needs --repair
+      problem:       the header says array, but the size line is in coordinate form
+      problem:       the header says hermitian, but a 2 x 3 matrix isn't square
+      problem:       the header says integer, but the value on line 3 isn't written as one
+      problem:       the header says 3 entries, but the file lists 2
+      header:        array integer hermitian
+      size:          2 x 3
+      listed:        2 entries, 0 duplicates
+      expanded:      2 entries, 0 stored zeros
+      symmetry:      general, as it isn't square
+      compact form:  coordinate real general, 2 entries
+
+    """
+  with_tool(() => {
+    write_file("a.mtx", file_of("array integer hermitian; 2 3 3; 1 1 2.5; 2 3 1"))
+    expect run_command("check a.mtx") == CommandResult { exit_code: 1, stdout: expected }
+  })
+}
+
+test "the nearest symmetry comes before both compact forms" with scenarios {
+  expected = """
+    a.mtx: ok
+      header:        coordinate complex general
+      size:          2 x 2
+      listed:        3 entries, 0 duplicates
+      expanded:      3 entries, 1 stored zero
+      symmetry:      general, as (2, 1) is 0+5i but (1, 2) is 0-5.1i
+      nearest:       skew-symmetric, 1 pair differs, 0 beyond tolerance
+      compact form:  coordinate complex general, 3 entries
+      without zeros: coordinate complex general, 2 entries
+
+    """
+  with_tool(() => {
+    write_file("a.mtx", file_of("coordinate complex general; 2 2 3; 2 1 0 5; 1 2 0 -5.1; 2 2 0 0"))
+    expect run_command("check a.mtx --abs-tol 1") == CommandResult { stdout: expected }
+  })
+}
