@@ -5,8 +5,9 @@ import ./file_body { Body }
 import ./flaw { Flaw, any_leaves_doubt }
 import ./listing { Listing }
 import ./matrix { Matrix, Position }
-import ./mirrors { casts_doubt_on, count_unpaired, expanded_at, has_bad_pair }
+import ./mirrors { expanded_at }
 import ./source { are_comments }
+import ./survey { casts_doubt_on, count_unpaired, has_bad_pair }
 import ./symmetry { has_symmetry }
 import ./value { Value }
 
@@ -35,16 +36,17 @@ pub fn Document.parse(contents: [u8], policy: Policy) -> Document {
         == (any_leaves_doubt(file.flaws) or casts_doubt_on(merged, file.actual.symmetry))
   }
 
-  // Every flaw that was found is passed on.
+  // Every flaw that was found is passed on, and then any pairs whose halves `sum` didn't add.
   claim if succeeds
       and Listing.parse(contents) returns file
       and duplicates.merge(file.entries, policy_for(file, policy)) returns merged
-      and mirrors.find_flaws(
-        merged,
-        file.actual.symmetry,
-        policy_for(file, policy) is :sum,
-      ) returns found {
-    result.flaws == file.flaws + found
+      and survey.judge(merged, file.actual.symmetry) returns found {
+    if policy is :sum and file.actual.field is not :pattern and found.pair_count > 0 {
+      result.flaws
+        == file.flaws + found.flaws + [:halves_not_added(file.actual.symmetry, found.pair_count)]
+    } else {
+      result.flaws == file.flaws + found.flaws
+    }
   }
 
   // Unless I let one duplicate overrule another, every value that I listed is where I put it.
@@ -72,12 +74,8 @@ pub fn Document.parse(contents: [u8], policy: Policy) -> Document {
   listed_count = listed.entries.size
   duplicate_count = listed_count - entries.size
 
-  mirror_flaws = mirrors.find_flaws(entries, actual.symmetry, is_summed: used_policy is :sum)
-
-  // A pair that disagrees shows that the file is really a general one, which implies nothing.
-  if not mirror_flaws.any(found => found is :pair_disagrees(_, _, _)) {
-    mirrors.expand(edit entries, actual.symmetry)
-  }
+  findings = survey.judge(entries, actual.symmetry)
+  mirrors.expand(edit entries, findings.read_as, findings.unpaired)
 
   prove if is_pattern {
     every _, stored in entries { stored.is_one() }
@@ -107,8 +105,15 @@ pub fn Document.parse(contents: [u8], policy: Policy) -> Document {
     matrix: Matrix.new(shape, is_pattern, entries),
     listed_count,
     duplicate_count,
-    flaws: listed.flaws + mirror_flaws,
+    flaws: listed.flaws + findings.flaws + flaws_of_sum(policy, actual, findings.pair_count),
   }
+}
+
+// `sum` adds up duplicates but not the two halves of a pair, so it says how many it counted once. A
+// pattern has no values that anyone could expect to be added, so it gets no such word.
+fn flaws_of_sum(policy: Policy, form: Banner, pair_count: Int) -> List<Flaw> {
+  if policy is not :sum or form.field is :pattern or pair_count == 0 { return [] }
+  [:halves_not_added(form.symmetry, pair_count)]
 }
 
 // A square matrix whose header has a symmetry never lacks a mirror unless I'm told how many it
