@@ -4,10 +4,10 @@ import ./duplicates { Policy, is_refused }
 import ./file_body { Body }
 import ./flaw { Flaw, any_leaves_doubt }
 import ./listing { Listing }
-import ./matrix { Matrix, Position }
-import ./mirrors { expanded_at }
+import ./matrix { Matrix, Position, Shape }
+import ./mirrors { are_unpaired, expanded_at }
 import ./source { are_comments }
-import ./survey { casts_doubt_on, count_unpaired, has_bad_pair }
+import ./survey { Findings, casts_doubt_on, count_unpaired, has_bad_pair }
 import ./symmetry { has_symmetry }
 import ./value { Value }
 
@@ -31,7 +31,7 @@ pub fn Document.parse(contents: [u8], policy: Policy) -> Document {
       and Listing.parse(contents) returns file
       and duplicates.merge(file.entries, policy_for(file, policy)) returns merged {
     result.declared == file.declared
-      and is_matrix_of(result.matrix, file, merged)
+      and is_matrix_of(result.matrix, file.actual, file.shape, merged)
       and result.is_in_doubt()
         == (any_leaves_doubt(file.flaws) or casts_doubt_on(merged, file.actual.symmetry))
   }
@@ -63,50 +63,48 @@ pub fn Document.parse(contents: [u8], policy: Policy) -> Document {
   claim if succeeds { are_comments(result.comments) }
 
   listed = Listing.parse(contents)
-  (actual, shape) = (listed.actual, listed.shape)
-  is_pattern = actual.field is :pattern
-
-  // A pattern has no values to add up.
-  used_policy: Policy = if is_pattern and policy is :sum { :first } else { policy }
-  var entries = duplicates.merge(listed.entries, used_policy)
-  prove every position, _ in entries { shape.contains(position) }
-
-  listed_count = listed.entries.size
-  duplicate_count = listed_count - entries.size
-
-  findings = survey.judge(entries, actual.symmetry)
-  mirrors.expand(edit entries, findings.read_as, findings.unpaired)
-
-  prove if is_pattern {
-    every _, stored in entries { stored.is_one() }
-  }
-
-  // An array stores every position, though a skew-symmetric one doesn't list its diagonal.
-  if actual.format is :array and actual.symmetry is :skew {
-    spec expanded = entries
-    for index in 1..=shape.rows {
-      invariant every position: Position {
-        if not expanded.has(position)
-            and position.row == position.column
-            and 1 <= position.row < index {
-          entries.get(position) is some(filled) and filled.is_zero()
-        } else {
-          entries.get(position) == expanded.get(position)
-        }
-      }
-
-      _ = entries.get_or_insert(Position { row: index, column: index }, Value.zero())
-    }
-  }
-
+  form = listed.actual
+  entries = duplicates.merge(listed.entries, policy.for_field(form.field))
+  findings = survey.judge(entries, form.symmetry)
   Document {
     declared: listed.declared,
     comments: listed.comments,
-    matrix: Matrix.new(shape, is_pattern, entries),
-    listed_count,
-    duplicate_count,
-    flaws: listed.flaws + findings.flaws + flaws_of_sum(policy, actual, findings.pair_count),
+    listed_count: listed.entries.size,
+    duplicate_count: listed.entries.size - entries.size,
+    flaws: listed.flaws + findings.flaws + flaws_of_sum(policy, form, findings.pair_count),
+    matrix: whole_matrix(form, listed.shape, entries, findings),
   }
+}
+
+pub fn Document.is_in_doubt(self) -> Bool { @flaws.any(found => found.leaves_doubt()) }
+
+// Adds what the file implies to what it lists.
+fn whole_matrix(
+  form: Banner,
+  shape: Shape,
+  take entries: Map<Position, Value>,
+  findings: Findings,
+) -> Matrix {
+  proved require shape.rows >= 0 and shape.columns >= 0
+  proved require form.symmetry is :general or shape.rows == shape.columns
+  proved require every position, _ in entries { shape.contains(position) }
+  proved require if form.field is :pattern {
+    form.symmetry is not :skew and every _, stored in entries { stored.is_one() }
+  }
+
+  proved require findings.read_as
+    == if has_bad_pair(entries, form.symmetry) { :general } else { form.symmetry }
+  proved require are_unpaired(findings.unpaired, entries, findings.read_as)
+  claim is_matrix_of(result, form, shape, old entries)
+
+  mirrors.expand(edit entries, findings.read_as, findings.unpaired)
+
+  // An array stores every position, though a skew-symmetric one doesn't list its diagonal.
+  if form.format is :array and form.symmetry is :skew {
+    mirrors.fill_diagonal(edit entries, shape.rows)
+  }
+
+  Matrix.new(shape, form.field is :pattern, entries)
 }
 
 // `sum` adds up duplicates but not the two halves of a pair, so it says how many it counted once. A
@@ -137,10 +135,9 @@ spec fn policy_for(file: Listing, chosen: Policy) -> Policy {
 }
 
 // The matrix stores just the merged entries, their mirrors and a skew array's diagonal.
-spec fn is_matrix_of(a: Matrix, file: Listing, merged: Map<Position, Value>) -> Bool {
-  form = file.actual
+spec fn is_matrix_of(a: Matrix, form: Banner, shape: Shape, merged: Map<Position, Value>) -> Bool {
   implied = if has_bad_pair(merged, form.symmetry) { :general } else { form.symmetry }
-  a.shape == file.shape and a.is_pattern == (form.field is :pattern) and every position: Position {
+  a.shape == shape and a.is_pattern == (form.field is :pattern) and every position: Position {
     if expanded_at(merged, implied, position) is some(expected) {
       a.entries.get(position) == expected
     } else if form.format is :array
@@ -153,5 +150,3 @@ spec fn is_matrix_of(a: Matrix, file: Listing, merged: Map<Position, Value>) -> 
     }
   }
 }
-
-pub fn Document.is_in_doubt(self) -> Bool { @flaws.any(found => found.leaves_doubt()) }

@@ -1,10 +1,16 @@
 // Settles positions that a file lists more than once.
+import ./banner { Field }
 import ./listing { Entry }
 import ./matrix { Position }
 import ./source { Invalid }
 import ./value { Exact, Value }
 
 pub type Policy = reject | equal | sum | first | last
+
+// A pattern has no values to add up, so `sum` just keeps one of its duplicates.
+pub fn Policy.for_field(self, field: Field) -> Policy {
+  if self is :sum and field is :pattern { :first } else { self }
+}
 
 pub fn merge(entries: [Entry], policy: Policy) -> Map<Position, Value> {
   // No position is lost or made up.
