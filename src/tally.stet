@@ -16,16 +16,19 @@ pub data Tally {
 }
 
 // The tally is right, where x and y give the two values that ought to agree at each position.
-pub spec fn Tally.is_right(
-  self,
-  tolerance: Tolerance,
-  is_counted: fn(Position) -> Bool,
-  x: fn(Position) -> Exact,
-  y: fn(Position) -> Exact,
-) -> Bool {
-  lists_once(@differing, at => is_counted(at) and x(at) != y(at))
-    and lists_once(@beyond, at => is_counted(at) and not is_within(tolerance, x(at), y(at)))
-    and are_ten_worst(@worst, @beyond, at => x(at).squared_distance(y(at)))
+pub spec fn Tally.is_right(self, a: Matrix, target: Target, tolerance: Tolerance) -> Bool {
+  lists_once(@differing, at => target.counts(at) and a.exact_at(at) != target.exact_at(a, at))
+    and lists_once(
+      @beyond,
+      at => target.counts(at) and not is_within(tolerance, a.exact_at(at), target.exact_at(a, at)),
+    )
+    and are_ten_worst(@worst, @beyond, at => target.squared_distance(a, at))
+}
+
+spec fn Target.counts(self, at: Position) -> Bool { self is :matrix(_) or at.row >= at.column }
+
+spec fn Target.squared_distance(self, a: Matrix, at: Position) -> Int {
+  a.exact_at(at).squared_distance(@exact_at(a, at))
 }
 
 pub spec fn lists_once(positions: [Position], belongs: fn(Position) -> Bool) -> Bool {
@@ -53,12 +56,12 @@ pub spec fn are_ten_worst(
 
 pub spec fn Tally.is_between(self, a: Matrix, b: Matrix, tolerance: Tolerance) -> Bool {
   opaque
-  @is_right(tolerance, _ => true, at => a.exact_at(at), at => b.exact_at(at))
+  @is_right(a, :matrix(b), tolerance)
 }
 
 pub spec fn Tally.is_under(self, kind: Symmetry, a: Matrix, tolerance: Tolerance) -> Bool {
   opaque
-  @is_right(tolerance, at => at.row >= at.column, at => a.exact_at(at), at => implied(kind, a, at))
+  @is_right(a, :mirrors(kind), tolerance)
 }
 
 // Without a tolerance, or with a pattern, no matrices are close.
@@ -88,25 +91,14 @@ pub fn between(
   claim result.is_between(a, b, tolerance)
 
   beyond = positions_beyond(a, b, differing, tolerance)
-  differences = beyond.map(position => Difference {
-    position,
-    squared_distance: a.value_at(position).squared_distance(b.value_at(position)),
-  })
-
-  worst = ranking.worst(differences, max_shown)
-  proof worst_by_position(
-    worst,
-    differences,
-    beyond,
-    at => a.exact_at(at).squared_distance(b.exact_at(at)),
-  )
+  worst = ten_worst(a, :matrix(b), beyond)
   prove every at: Position { differing.has(at) == (a.exact_at(at) != b.exact_at(at)) }
 
   prove every at: Position {
     beyond.has(at) == not is_within(tolerance, a.exact_at(at), b.exact_at(at))
   }
 
-  Tally { differing, beyond, worst: worst.map(found => found.position) }
+  Tally { differing, beyond, worst }
 }
 
 fn positions_beyond(
@@ -155,7 +147,7 @@ pub fn nearest(a: Matrix, tolerance: Tolerance) -> (Symmetry, Tally) {
   found = Tally {
     differing: differing_pairs(best, a, pairs),
     beyond,
-    worst: worst_pairs(best, a, beyond),
+    worst: ten_worst(a, :mirrors(best), beyond),
   }
 
   // A pair of gaps agrees under every symmetry.
@@ -178,22 +170,36 @@ fn differing_pairs(kind: Symmetry, a: Matrix, pairs: [Position]) -> List<Positio
   pairs.filter(position => a.value_at(position) != implied_at(kind, a, position))
 }
 
-fn worst_pairs(kind: Symmetry, a: Matrix, beyond: [Position]) -> List<Position> {
-  proved require kind is not :general, beyond.all_distinct(at => at)
-  claim are_ten_worst(result, beyond, at => a.exact_at(at).squared_distance(implied(kind, a, at)))
+// What a matrix's values ought to agree with.
+pub type Target = matrix(read Matrix) | mirrors(Symmetry)
+
+fn Target.value_at(self, a: Matrix, position: Position) -> Value {
+  claim self is :mirrors(:general) or result.exact() == @exact_at(a, position)
+
+  match self {
+    :matrix(other) => other.value_at(position)
+    :mirrors(kind) => implied_at(kind, a, position)
+  }
+}
+
+spec fn Target.exact_at(self, a: Matrix, position: Position) -> Exact {
+  match self {
+    :matrix(other) => other.exact_at(position)
+    :mirrors(kind) => implied(kind, a, position)
+  }
+}
+
+fn ten_worst(a: Matrix, target: Target, beyond: [Position]) -> List<Position> {
+  proved require target is not :mirrors(:general), beyond.all_distinct(at => at)
+  claim are_ten_worst(result, beyond, at => target.squared_distance(a, at))
 
   differences = beyond.map(position => Difference {
     position,
-    squared_distance: a.value_at(position).squared_distance(implied_at(kind, a, position)),
+    squared_distance: a.value_at(position).squared_distance(target.value_at(a, position)),
   })
 
   worst = ranking.worst(differences, max_shown)
-  proof worst_by_position(
-    worst,
-    differences,
-    beyond,
-    at => a.exact_at(at).squared_distance(implied(kind, a, at)),
-  )
+  proof worst_by_position(worst, differences, beyond, at => target.squared_distance(a, at))
   worst.map(found => found.position)
 }
 
@@ -269,8 +275,8 @@ pub proof fn comparison_goes_by_values(
   only_one_tally(
     one,
     other,
-    at => a.exact_at(at).squared_distance(b.exact_at(at)),
-    at => c.exact_at(at).squared_distance(d.exact_at(at)),
+    at => Target.matrix(b).squared_distance(a, at),
+    at => Target.matrix(d).squared_distance(c, at),
   )
 }
 
@@ -293,8 +299,8 @@ pub proof fn pairs_go_by_values(
   only_one_tally(
     one,
     other,
-    at => a.exact_at(at).squared_distance(implied(kind, a, at)),
-    at => b.exact_at(at).squared_distance(implied(kind, b, at)),
+    at => Target.mirrors(kind).squared_distance(a, at),
+    at => Target.mirrors(kind).squared_distance(b, at),
   )
 }
 
