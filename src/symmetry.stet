@@ -70,7 +70,7 @@ pub fn Symmetry.holds_for(self, a: Matrix) -> Bool {
 }
 
 // A real symmetric matrix is Hermitian too, so the plainest symmetry comes first.
-const mirrored_kinds = [Symmetry.symmetric, Symmetry.skew, Symmetry.hermitian]
+pub const mirrored_kinds = [Symmetry.symmetric, Symmetry.skew, Symmetry.hermitian]
 
 pub fn Symmetry.detect(a: Matrix) -> Symmetry {
   claim has_symmetry(a, result)

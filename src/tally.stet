@@ -3,7 +3,7 @@ part proofs/worst
 
 import ./matrix { Matrix, Position, is_same_matrix, lists_differences }
 import ./ranking { Difference, rank }
-import ./symmetry { Symmetry, stored_pairs }
+import ./symmetry { Symmetry, mirrored_kinds, stored_pairs }
 import ./value { Exact, Value }
 import ./tolerance { Tolerance, is_within }
 
@@ -120,23 +120,25 @@ pub fn nearest(a: Matrix, tolerance: Tolerance) -> (Symmetry, Tally) {
   claim if stored_pairs(a) returns stored {
     every other: Symmetry {
       other is :general
-        or (result.1.beyond.size, Int(result.0))
-          <= (stored.count(at => is_beyond(other, a, at, tolerance)), Int(other))
+        or (result.1.beyond.size, tie_rank(result.0))
+          <= (stored.count(at => is_beyond(other, a, at, tolerance)), tie_rank(other))
     }
   }
 
   pairs = stored_pairs(a)
-  var best = Symmetry.symmetric, beyond = pairs_beyond(best, a, pairs, tolerance, pairs.size)
-  for tried, kind in [Symmetry.skew, Symmetry.hermitian] {
-    invariant 1 <= Int(best) <= tried + 1
+  var best = mirrored_kinds[0], beyond = pairs_beyond(best, a, pairs, tolerance, pairs.size)
+  for next in 1..mirrored_kinds.size {
+    // It's the nearest of those that were tried.
+    invariant tie_rank(best) < next
     invariant beyond == pairs.filter(at => is_beyond(best, a, at, tolerance))
     invariant every other: Symmetry {
-      if 1 <= Int(other) <= tried + 1 {
-        (beyond.size, Int(best))
-          <= (pairs.count(at => is_beyond(other, a, at, tolerance)), Int(other))
+      if tie_rank(other) < next {
+        (beyond.size, tie_rank(best))
+          <= (pairs.count(at => is_beyond(other, a, at, tolerance)), tie_rank(other))
       }
     }
 
+    kind = mirrored_kinds[next]
     found = pairs_beyond(kind, a, pairs, tolerance, beyond.size)
     if found.size < beyond.size {
       best = kind
@@ -228,6 +230,17 @@ fn pairs_beyond(
   }
 
   beyond
+}
+
+// A tie goes to the lower rank. The order is repeated from README.md, so that a change to
+// `mirrored_kinds` is noticed.
+pub spec fn tie_rank(kind: Symmetry) -> Int {
+  match kind {
+    :symmetric => 0
+    :skew => 1
+    :hermitian => 2
+    :general => 3
+  }
 }
 
 pub spec fn is_beyond(kind: Symmetry, a: Matrix, position: Position, tolerance: Tolerance) -> Bool {
