@@ -4,6 +4,7 @@ import io
 import system { Stdin }
 import ./banner { Banner }
 import ./compact { holds_exactly }
+import ./comparison { Comparison }
 import ./document { Document }
 import ./duplicates { Policy }
 import ./matrix { Matrix, is_same_matrix }
@@ -225,25 +226,18 @@ fn compare(
 
   claim before Document.parse(_, used) { used == policy }
   claim before load(_, _, may_repair) { may_repair == options.repair }
-  claim before report.tolerant_comparison(shown, one, other) {
-    allowed is some(given) and shown.is_between(one, other, given)
+  claim before report.comparison(shown, one, other) {
+    if shown is :tallied(found) {
+      allowed is some(given) and found.is_between(one, other, given)
+    }
   }
 
   refuse_repeated_stdin([first, second])
   a = load(first, policy, options.repair)
   b = load(second, policy, options.repair)
-  outcome = matrix.compare(a.matrix, b.matrix)
-  if allowed is some(limit)
-      and outcome is :different_values(positions)
-      and not a.matrix.is_pattern {
-    found = tally.between(a.matrix, b.matrix, positions, limit)
-    proof tally.none_beyond(found, a.matrix, b.matrix, limit)
-    print_line(report.tolerant_comparison(found, a.matrix, b.matrix))
-    return if found.beyond.is_empty() { exit_ok } else { exit_no }
-  }
-
+  outcome = Comparison.of(a.matrix, b.matrix, allowed)
   print_line(report.comparison(outcome, a.matrix, b.matrix))
-  if outcome is :same { exit_ok } else { exit_no }
+  if outcome.is_match() { exit_ok } else { exit_no }
 }
 
 fn run(options: Options) -> u8 {

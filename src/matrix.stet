@@ -73,29 +73,13 @@ pub spec fn is_same_matrix(a: Matrix, b: Matrix) -> Bool {
     and every position: Position { a.value_at(position) == b.value_at(position) }
 }
 
-pub type Comparison =
-  | same
-  | different_shapes
-  | only_one_is_pattern
-  | different_values(List<Position>)
-
-pub fn compare(a: Matrix, b: Matrix) -> Comparison {
-  claim (result is :same) == is_same_matrix(a, b)
-  claim if result is :different_values(positions) { lists_differences(positions, a, b) }
-
-  if a.shape != b.shape { return :different_shapes }
-  if a.is_pattern != b.is_pattern { return :only_one_is_pattern }
-  positions = differing_positions(a, b)
-  if positions.is_empty() { :same } else { :different_values(positions) }
-}
-
 pub spec fn lists_differences(positions: [Position], a: Matrix, b: Matrix) -> Bool {
   positions.all_distinct(position => position) and every position: Position {
     positions.has(position) == (a.value_at(position) != b.value_at(position))
   }
 }
 
-fn differing_positions(a: Matrix, b: Matrix) -> List<Position> {
+pub fn differing_positions(a: Matrix, b: Matrix) -> List<Position> {
   claim lists_differences(result, a, b)
 
   stored = a.entries.keys() + b.entries.keys().filter(position => not a.entries.has(position))

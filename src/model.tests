@@ -2,9 +2,9 @@
 // model keeps a grid of small complex numbers, counted in halves, and calls none of the program.
 import ./banner { Banner, Field, Format }
 import ./compact
+import ./comparison { Comparison }
 import ./document { Document }
 import ./duplicates { Policy }
-import ./matrix
 import ./portable
 import ./report
 import ./samples { at, file_of }
@@ -270,7 +270,7 @@ test "a comparison matches the model" (sample: Sample, extra: Item?) {
   if extra is some(item) { other.items.push(item) }
   a = Document.parse(sample.file().text(), :sum)
   b = Document.parse(other.file().text(), :sum)
-  expect (matrix.compare(a.matrix, b.matrix) is :same)
+  expect (Comparison.of(a.matrix, b.matrix, none) is :same | :same_but_for_zeros)
     == (sample.grid(:sum, true) == other.grid(:sum, true))
 }
 

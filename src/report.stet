@@ -1,41 +1,36 @@
 // Words what the commands found.
 import printf { replace_control_chars }
 import ./compact
+import ./comparison { Comparison }
 import ./document { Document }
-import ./matrix { Comparison, Matrix, Position }
+import ./matrix { Matrix, Position }
 import ./source { Invalid }
 import ./symmetry { Symmetry }
-import ./tally { Tally, max_shown }
+import ./tally { max_shown }
 import ./tolerance { Tolerance }
 
 pub fn comparison(outcome: Comparison, a: Matrix, b: Matrix) -> Text {
-  match outcome {
-    :same if a.entries == b.entries => "same matrix"
-    :same => "same matrix, though the files store different zeros"
-    :different_shapes => "different matrices: {a.shape} versus {b.shape}"
-    :only_one_is_pattern => "different matrices: one is a pattern, and the other has values"
-    :different_values(positions) => differences(positions, a, b)
+  detail = match outcome {
+    :same => return "same matrix"
+    :same_but_for_zeros => return "same matrix, though the files store different zeros"
+    :different_shapes => "{a.shape} versus {b.shape}"
+    :only_one_is_pattern => "one is a pattern, and the other has values"
+    :different_values(all) => differences(a, b, all.size, none, all.first_items(max_shown))
+    :tallied(found) => differences(a, b, found.differing.size, found.beyond.size, found.worst)
   }
+
+  "{if outcome.is_match() { "close" } else { "different" }} matrices: {detail}"
 }
 
-fn differences(positions: [Position], a: Matrix, b: Matrix) -> Text {
-  shown = positions.first_items(max_shown).map(position => values_at(a, b, position))
-  "different matrices: {positions_differ(positions.size)}{list("  ", shown, positions.size)}"
+// Under a tolerance, the positions that are shown are some of those beyond it.
+fn differences(a: Matrix, b: Matrix, count: Int, beyond_count: Int?, shown: [Position]) -> Text {
+  var counts = count.with_noun("position differs", "positions differ")
+  if beyond_count is some(beyond) { counts.add(", {beyond_tolerance(beyond)}") }
+  lines = shown.map(at => "{at}: {a.value_at(at)} versus {b.value_at(at)}")
+  counts + list("  ", lines, beyond_count else count)
 }
 
-pub fn tolerant_comparison(found: Tally, a: Matrix, b: Matrix) -> Text {
-  answer = if found.beyond.is_empty() { "close" } else { "different" }
-  counts = "{positions_differ(found.differing.size)}, {beyond_tolerance(found)}"
-  shown = found.worst.map(position => values_at(a, b, position))
-  "{answer} matrices: {counts}{list("  ", shown, found.beyond.size)}"
-}
-
-fn positions_differ(count: Int) -> Text { count.with_noun("position differs", "positions differ") }
-fn beyond_tolerance(found: Tally) -> Text { "{found.beyond.size.with_commas()} beyond tolerance" }
-
-fn values_at(a: Matrix, b: Matrix, position: Position) -> Text {
-  "{position}: {a.value_at(position)} versus {b.value_at(position)}"
-}
+fn beyond_tolerance(count: Int) -> Text { "{count.with_commas()} beyond tolerance" }
 
 // Starts a new line for each item that's shown, and one for the rest of the total.
 fn list(indent: Str, shown: [Text], total: Int) -> Text {
@@ -108,7 +103,7 @@ fn nearest_symmetry(a: Matrix, allowed: Tolerance) -> Text? {
   (kind, found) = tally.nearest(a, allowed)
   differ = found.differing.size.with_noun("pair differs", "pairs differ")
   shown = found.worst.map(position => pair_at(a, position))
-  "{kind.word}, {differ}, {beyond_tolerance(found)}{list("    ", shown, found.beyond.size)}"
+  "{kind.word}, {differ}, {beyond_tolerance(found.beyond.size)}{list("    ", shown, found.beyond.size)}"
 }
 
 fn pair_at(a: Matrix, here: Position) -> Text {

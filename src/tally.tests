@@ -1,5 +1,6 @@
 // Tries the reports under a tolerance against a slow and obvious model. It keeps a full grid of
 // small complex integers, and calls none of the program.
+import ./comparison { Comparison }
 import ./document { Document }
 import ./report
 import ./samples { file_of, tolerance_of }
@@ -74,13 +75,14 @@ test "a comparison under a tolerance matches the model" (
   }
 
   (a, b) = (first.document().matrix, second.document().matrix)
-  :different_values(positions) = matrix.compare(a, b) else {
+  outcome = Comparison.of(a, b, limits.tolerance())
+  if outcome is not :tallied(_) {
     expect pairs.all(pair => pair.x == pair.y)
     return
   }
 
   answer = if limits.blamed(pairs).is_empty() { "close" } else { "different" }
-  expect report.tolerant_comparison(between(a, b, positions, limits.tolerance()), a, b)
+  expect report.comparison(outcome, a, b)
     == "{answer} matrices: {limits.findings(pairs, "position", "  ")}"
 }
 
