@@ -10,6 +10,14 @@ pub Position is Shown {
 
 pub fn Position.is_diagonal(self) -> Bool { @row == @column }
 
+// Returns the position across the diagonal.
+pub fn Position.mirror(self) -> Position {
+  claim result == @transposed()
+
+  Position { row: @column, column: @row }
+}
+
+// The same for claims, which don't lean on the code that they check.
 pub spec fn Position.transposed(self) -> Position { Position { row: @column, column: @row } }
 
 pub data Shape { rows: Int, columns: Int }

@@ -110,7 +110,7 @@ fn pair_at(a: Matrix, here: Position) -> Text {
   own = a.value_at(here)
   if here.is_diagonal() { return "{here} is {own}" }
 
-  across = Symmetry.symmetric.mirror(here)
+  across = here.mirror()
   if a.value_at(across) == own { return "{here} and {across} are both {own}" }
   "{here} is {own} but {across} is {a.value_at(across)}"
 }

@@ -36,7 +36,7 @@ pub spec fn is_listed(symmetry: Symmetry, position: Position) -> Bool {
 pub fn Symmetry.mirror(self, position: Position) -> Position {
   claim result == if self is :general { position } else { position.transposed() }
 
-  if self is :general { position } else { Position { row: position.column, column: position.row } }
+  if self is :general { position } else { position.mirror() }
 }
 
 // Returns what has to be at an entry's mirror.
@@ -111,7 +111,7 @@ pub fn stored_pairs(a: Matrix) -> List<Position> {
 
   stored = a.entries.keys()
   gaps = stored
-    .map(position => Symmetry.symmetric.mirror(position))
+    .map(position => position.mirror())
     .filter(position => position.row > position.column and not a.entries.has(position))
   stored.filter(position => position.row >= position.column) + gaps
 }
