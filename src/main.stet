@@ -7,6 +7,7 @@ import ./compact { holds_exactly }
 import ./comparison { Comparison }
 import ./document { Document }
 import ./duplicates { Policy }
+import ./inspection { Inspection }
 import ./matrix { Matrix, is_same_matrix }
 import ./number { Number }
 import ./portable
@@ -139,7 +140,7 @@ fn check_file(file: cli.FileOrDash, policy: Policy, allowed: Tolerance?) -> u8 {
   }
 
   code = if loaded.flaws.is_empty() { exit_ok } else { exit_no }
-  print_line(report.summary(file.text(), loaded, allowed))
+  print_line(report.summary(file.text(), Inspection.of(loaded, allowed)))
   code
 }
 

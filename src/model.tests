@@ -5,6 +5,7 @@ import ./compact
 import ./comparison { Comparison }
 import ./document { Document }
 import ./duplicates { Policy }
+import ./inspection { Inspection }
 import ./portable
 import ./report
 import ./samples { at, file_of }
@@ -680,7 +681,8 @@ test "a damaged file is refused, or else is described and rewritten faithfully" 
   }
 
   file = Document.parse(input, policy) catch _ { return }
-  expect report.summary("a", file, none).starts_with("a: ok\n") == file.flaws.is_empty()
+  expect report.summary("a", Inspection.of(file, none)).starts_with("a: ok\n")
+    == file.flaws.is_empty()
   expect_no_silent_loss(file)
   expect_round_trip(file)
 }

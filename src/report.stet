@@ -1,13 +1,10 @@
 // Words what the commands found.
 import printf { replace_control_chars }
-import ./compact
 import ./comparison { Comparison }
-import ./document { Document }
+import ./inspection { CompactForm, Inspection, Nearest, Pair, TrueSymmetry }
 import ./matrix { Matrix, Position }
 import ./source { Invalid }
-import ./symmetry { Symmetry }
 import ./tally { max_shown }
-import ./tolerance { Tolerance }
 
 pub fn comparison(outcome: Comparison, a: Matrix, b: Matrix) -> Text {
   detail = match outcome {
@@ -44,78 +41,50 @@ pub fn unreadable(name: Str, mistake: Invalid) -> Text {
   replace_control_chars("{name}: can't be read: {mistake}")
 }
 
-pub fn summary(name: Str, take file: Document, allowed: Tolerance?) -> Text {
+pub fn summary(name: Str, file: Inspection) -> Text {
+  duplicates = file.duplicate_count.with_noun("duplicate", "duplicates")
+  zeros = file.zero_count.with_noun("stored zero", "stored zeros")
+
   var lines: List<Text> = ["{replace_control_chars(name)}: {verdict(file)}"]
   for found in file.flaws { lines.push(item("problem", "{found}")) }
-
-  zeros = file.matrix.zero_count()
   lines.push(item("header", "{file.declared}"))
-  lines.push(item("size", "{file.matrix.shape}"))
-  lines.push(
-    item(
-      "listed",
-      "{entries(file.listed_count)}, {file.duplicate_count.with_noun("duplicate", "duplicates")}",
-    )
-  )
-  lines.push(
-    item(
-      "expanded",
-      "{entries(file.matrix.entries.size)}, {zeros.with_noun("stored zero", "stored zeros")}",
-    )
-  )
-  lines.push(item("symmetry", true_symmetry(file.matrix)))
-  if allowed is some(limit) and nearest_symmetry(file.matrix, limit) is some(detail) {
-    lines.push(item("nearest", detail))
-  }
-
-  lines.push(item("compact form", compact_form(file.matrix)))
-  if zeros > 0 {
-    file.matrix.drop_zeros()
-    lines.push(item("without zeros", compact_form(file.matrix)))
-  }
-
+  lines.push(item("size", "{file.shape}"))
+  lines.push(item("listed", "{entries(file.listed_count)}, {duplicates}"))
+  lines.push(item("expanded", "{entries(file.stored_count)}, {zeros}"))
+  lines.push(item("symmetry", true_symmetry(file.symmetry)))
+  if file.nearest is some(nearest) { lines.push(item("nearest", nearest_symmetry(nearest))) }
+  lines.push(item("compact form", compact_form(file.compact)))
+  if file.without_zeros is some(form) { lines.push(item("without zeros", compact_form(form))) }
   lines.join("\n")
 }
 
 fn item(label: Str, detail: Str) -> Text { "  {"{label}:".pad_end(15)}{detail}" }
 fn entries(count: Int) -> Text { count.with_noun("entry", "entries") }
 
-fn verdict(file: Document) -> Str {
+fn verdict(file: Inspection) -> Str {
   if file.flaws.is_empty() { return "ok" }
-  if file.is_in_doubt() { "misdescribed, and needs --repair" } else { "misdescribed" }
+  if file.is_in_doubt { "misdescribed, and needs --repair" } else { "misdescribed" }
 }
 
-// For a square matrix without any symmetry, this names the pairs that rule them out.
-fn true_symmetry(a: Matrix) -> Text {
-  found = Symmetry.detect(a)
-  if found is not :general { return found.word }
-  if a.shape.rows != a.shape.columns { return "general, as it isn't square" }
-
-  pairs = symmetry.counterexamples(a).map(position => pair_at(a, position))
-  "general, as {pairs.join(", while ")}"
-}
-
-fn nearest_symmetry(a: Matrix, allowed: Tolerance) -> Text? {
-  if a.is_pattern or a.shape.rows != a.shape.columns or Symmetry.detect(a) is not :general {
-    return none
+fn true_symmetry(found: TrueSymmetry) -> Text {
+  match found {
+    :has(kind) => kind.word
+    :not_square => "general, as it isn't square"
+    :ruled_out_by(pairs) => "general, as {pairs.map(values_of).join(", while ")}"
   }
-
-  (kind, found) = tally.nearest(a, allowed)
-  differ = found.differing.size.with_noun("pair differs", "pairs differ")
-  shown = found.worst.map(position => pair_at(a, position))
-  "{kind.word}, {differ}, {beyond_tolerance(found.beyond.size)}{list("    ", shown, found.beyond.size)}"
 }
 
-fn pair_at(a: Matrix, here: Position) -> Text {
-  own = a.value_at(here)
-  if here.is_diagonal() { return "{here} is {own}" }
-
-  across = here.mirror()
-  if a.value_at(across) == own { return "{here} and {across} are both {own}" }
-  "{here} is {own} but {across} is {a.value_at(across)}"
+fn nearest_symmetry(found: Nearest) -> Text {
+  differ = found.differing_count.with_noun("pair differs", "pairs differ")
+  worst = list("    ", found.worst.map(values_of), found.beyond_count)
+  "{found.symmetry.word}, {differ}, {beyond_tolerance(found.beyond_count)}{worst}"
 }
 
-fn compact_form(a: Matrix) -> Text {
-  form = compact.choose_form(a)
-  "{form}, {entries(a.entries.count((position, _) => form.symmetry.lists(position)))}"
+fn values_of(pair: Pair) -> Text {
+  (here, mirror) = (pair.position, pair.position.mirror())
+  if here.is_diagonal() { return "{here} is {pair.own}" }
+  if pair.across == pair.own { return "{here} and {mirror} are both {pair.own}" }
+  "{here} is {pair.own} but {mirror} is {pair.across}"
 }
+
+fn compact_form(form: CompactForm) -> Text { "{form.banner}, {entries(form.listed_count)}" }

@@ -2,6 +2,7 @@
 // small complex integers, and calls none of the program.
 import ./comparison { Comparison }
 import ./document { Document }
+import ./inspection { Inspection }
 import ./report
 import ./samples { file_of, tolerance_of }
 
@@ -113,12 +114,12 @@ test "a check under a tolerance matches the model, and is otherwise as before" (
     ("hermitian", grid.pairs((1, -1))),
   ]
 
-  var expected = report.summary("a", grid.document(), none)
+  var expected = report.summary("a", Inspection.of(grid.document(), none))
   if choices.all(choice => choice.1.any(pair => pair.x != pair.y)) {
     (word, pairs) = choices.sorted_by(choice => limits.blamed(choice.1).size)[0]
     added = "  nearest:       {word}, {limits.findings(pairs, "pair", "    ")}"
     expected = expected.replace("  compact form:", "{added}\n  compact form:")
   }
 
-  expect report.summary("a", grid.document(), limits.tolerance()) == expected
+  expect report.summary("a", Inspection.of(grid.document(), limits.tolerance())) == expected
 }
