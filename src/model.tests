@@ -303,7 +303,6 @@ test "a file with extreme sizes and values is rewritten faithfully" (
   expect_round_trip(file)
 }
 
-type Verdict = sound | misdescribed | in_doubt
 type Miscount = Int where -1 <= it <= 1
 
 type Mistake = format(Format) | field(Field) | count(Miscount) | flip_entry(u8) | flip_all
@@ -323,32 +322,60 @@ fn File.flip(edit self, is_chosen: fn(Int) -> Bool) {
   }
 }
 
-// Reads the listed grid as README.md's table of wrong headers says, and fills in its mirrors.
-fn apply_symmetry(edit grid: Grid, declared: Symmetry, format: Format) -> Verdict {
-  if declared is :general { return :sound }
-  if grid.height != grid.width { return :in_doubt }
+// What a file turns out to hold, and each problem that's reported on the way, in order.
+data Reading { grid: Grid, problems: List<Text> = [], is_in_doubt: Bool = false }
 
-  rows = grid.rows()
-  unpaired = rows.filter(r => grid.mirror_of(r) is none)
-  wrong = rows.filter(r => grid.mirror_of(r) is some(value) and value != across(declared, r.value))
-  if wrong.any(r => r.row != r.column) { return :in_doubt }
+fn Reading.note(edit self, mismatch: Str) { @problems.push("the header says {mismatch}") }
 
-  for r in unpaired {
-    grid.cells[r.row * grid.height + r.column] = across(declared, r.value)
+// Notes a problem that calls for --repair.
+fn Reading.doubt(edit self, mismatch: Str) {
+  @note(mismatch)
+  @is_in_doubt = true
+}
+
+// Reads the file under this banner and count, as README.md's table of wrong headers says. Returns
+// none if it has to be refused.
+fn File.read_under(self, banner: Banner, count: Int, policy: Policy) -> Reading? {
+  (format, declared) = (@header.format, banner.symmetry)
+  is_square = @height == @width
+  field: Field = match @header.field {
+    _ if @rows.is_empty() => banner.field
+    :integer | :real => if banner.field is :integer { :integer } else { :real }
+    :pattern | :complex => @header.field
   }
 
-  for edit cell in grid.cells {
-    if format is :array and cell is none { cell = (0, 0) }
+  if field is :pattern and ((declared is :skew and is_square) or format is :array) { return none }
+  placed = try @placed_as(declared)
+  var reading = Reading { grid: Grid { ..try placed.grid(policy), is_pattern: field is :pattern } }
+
+  if banner.format != format {
+    reading.doubt("{banner.format.name}, but the size line is in {format.name} form")
   }
 
-  has_upper = rows.any(r => r.row < r.column)
-  is_mixture = has_upper and rows.any(r => r.row > r.column) and not unpaired.is_empty()
-  if is_mixture or not wrong.is_empty() { return :in_doubt }
-  if has_upper or (declared is :skew and rows.any(r => r.row == r.column)) {
-    :misdescribed
-  } else {
-    :sound
+  if declared is not :general and not is_square {
+    reading.doubt("{declared.word}, but a {@height} x {@width} matrix isn't square")
   }
+
+  if banner.field != field {
+    reading.doubt("{banner.field.name}, but the file lists {field.name} entries")
+  }
+
+  non_integer = @rows.find_where(r => r.spelling is not :plain or r.value.0 % 2 != 0)
+  if field is :integer and non_integer is some(index) {
+    reading.note("integer, but the value on line {index + 3} isn't written as one")
+  }
+
+  if format is :coordinate and count != @rows.size {
+    reading.doubt("{count.with_noun("entry", "entries")}, but the file lists {@rows.size}")
+  }
+
+  if declared is :general or not is_square { return reading }
+  if declared is :hermitian and field is not :complex {
+    reading.note("hermitian, but the entries aren't complex")
+  }
+
+  reading.apply_symmetry(placed, declared, policy)
+  reading
 }
 
 // Gives an array's values the positions that their count calls for, if there are any.
@@ -366,111 +393,55 @@ fn File.placed_as(self, declared: Symmetry) -> File? {
   if rows.size == @rows.size { File { ..self, rows } } else { none }
 }
 
-// Returns what the file holds under this banner and count, or none if it has to be refused.
-fn File.read_under(self, banner: Banner, count: Int, policy: Policy) -> (Grid, Verdict)? {
-  are_both_single = banner.field is :integer | :real and @header.field is :integer | :real
-  field = if @rows.is_empty() or are_both_single { banner.field } else { @header.field }
-  is_skew = banner.symmetry is :skew and @height == @width
-  if field is :pattern and (is_skew or @header.format is :array) { return none }
-
-  var grid = try (try @placed_as(banner.symmetry)).grid(policy)
-  grid.is_pattern = field is :pattern
-  by_symmetry = apply_symmetry(edit grid, banner.symmetry, @header.format)
-  is_miscounted = @header.format is :coordinate and count != @rows.size
-  if by_symmetry is :in_doubt
-      or banner.format != @header.format
-      or banner.field != field
-      or is_miscounted {
-    return (grid, :in_doubt)
-  }
-
-  has_non_integer = @rows.any(r => r.spelling is not :plain or r.value.0 % 2 != 0)
-  is_misnamed = (field is :integer and has_non_integer)
-    or (banner.symmetry is :hermitian and field is not :complex)
-  (grid, if is_misnamed { :misdescribed } else { by_symmetry })
-}
-
 fn Row.place(self) -> Text { "({@row + 1}, {@column + 1})" }
 
-// Returns what follows "the header says" in each problem of a file that can be read, in order.
-fn File.problems_under(self, banner: Banner, count: Int, policy: Policy) -> List<Text> {
-  (format, declared) = (@header.format, banner.symmetry)
-  is_square = @height == @width
-  field: Field = match @header.field {
-    _ if @rows.is_empty() => banner.field
-    :integer | :real => if banner.field is :integer { :integer } else { :real }
-    :pattern | :complex => @header.field
-  }
-
-  var problems = List<Text>()
-  if banner.format != format {
-    problems.push("{banner.format.name}, but the size line is in {format.name} form")
-  }
-
-  if declared is not :general and not is_square {
-    problems.push("{declared.word}, but a {@height} x {@width} matrix isn't square")
-  }
-
-  if banner.field != field {
-    problems.push("{banner.field.name}, but the file lists {field.name} entries")
-  }
-
-  non_integer = @rows.find_where(r => r.spelling is not :plain or r.value.0 % 2 != 0)
-  if field is :integer and non_integer is some(index) {
-    problems.push("integer, but the value on line {index + 3} isn't written as one")
-  }
-
-  if format is :coordinate and count != @rows.size {
-    problems.push("{count.with_noun("entry", "entries")}, but the file lists {@rows.size}")
-  }
-
-  if declared is :general or not is_square { return problems }
-  if declared is :hermitian and field is not :complex {
-    problems.push("hermitian, but the entries aren't complex")
-  }
-
-  placed = @placed_as(declared) else panic("the file can be read")
-  problems + placed.breaches_of(declared, policy).map(breach => "{declared.word}, but {breach}")
-}
-
-// A breach names the first position in the file that shows it.
-fn File.breaches_of(self, declared: Symmetry, policy: Policy) -> List<Text> {
-  grid = @grid(policy) else panic("the file can be read")
-  settled = grid.rows()
-  rows = @rows.flat_map(r => settled.filter(s => s.row == r.row and s.column == r.column))
-  wrong = rows.filter(r => grid.mirror_of(r) is some(value) and value != across(declared, r.value))
+// Notes each breach of the symmetry, at the first position in the file that shows it. Then fills in
+// the mirrors, unless a pair disagrees.
+fn Reading.apply_symmetry(edit self, file: File, declared: Symmetry, policy: Policy) {
+  listed = @grid
+  settled = listed.rows()
+  rows = file.rows.flat_map(r => settled.filter(s => s.row == r.row and s.column == r.column))
+  unpaired = settled.filter(r => listed.mirror_of(r) is none)
+  wrong =
+    rows.filter(r => listed.mirror_of(r) is some(value) and value != across(declared, r.value))
   bad_pair = wrong.first_where(r => r.row != r.column)
+  but = "{declared.word}, but"
 
-  var breaches = List<Text>()
   stray = rows.find_where(r => r.row < r.column or (r.row == r.column and declared is :skew))
   if stray is some(index) {
-    breaches.push("line {index + 3} lists {rows[index].place()}, which isn't below the diagonal")
+    @note("{but} line {index + 3} lists {rows[index].place()}, which isn't below the diagonal")
   }
 
   if bad_pair is some(half) {
-    lost = settled.count(r => grid.mirror_of(r) is none)
+    lost = unpaired.size
     loss = ["", ", so 1 mirror is left out", ", so {lost} mirrors are left out"][min(lost, 2)]
-    breaches.push("{half.place()} disagrees with ({half.column + 1}, {half.row + 1}){loss}")
+    @doubt("{but} {half.place()} disagrees with ({half.column + 1}, {half.row + 1}){loss}")
   }
 
   if wrong.first_where(r => r.row == r.column) is some(entry) {
-    breaches.push("the value at {entry.place()} rules that out")
+    @doubt("{but} the value at {entry.place()} rules that out")
   }
+
+  if bad_pair is not none { return }
 
   uses_both = rows.any(r => r.row < r.column) and rows.any(r => r.row > r.column)
-  if bad_pair is none
-      and uses_both
-      and rows.first_where(r => grid.mirror_of(r) is none) is some(lone) {
-    breaches.push("the file uses both triangles, and lists {lone.place()} without its mirror")
+  if uses_both and rows.first_where(r => unpaired.has(r)) is some(lone) {
+    @doubt("{but} the file uses both triangles, and lists {lone.place()} without its mirror")
   }
 
-  pairs = settled.count(r => r.row != r.column and grid.mirror_of(r) is not none) / 2
-  if policy is :sum and not grid.is_pattern and bad_pair is none and pairs > 0 {
+  pairs = settled.count(r => r.row != r.column and not unpaired.has(r)) / 2
+  if policy is :sum and not listed.is_pattern and pairs > 0 {
     noun = if pairs == 1 { "pair" } else { "pairs" }
-    breaches.push("both halves of {pairs} {noun} are listed, and sum counts each pair once")
+    @note("{but} both halves of {pairs} {noun} are listed, and sum counts each pair once")
   }
 
-  breaches
+  for r in unpaired {
+    @grid.cells[r.row * file.height + r.column] = across(declared, r.value)
+  }
+
+  for edit cell in @grid.cells {
+    if file.header.format is :array and cell is none { cell = (0, 0) }
+  }
 }
 
 fn expect_judged_as_modeled(take file: File, mistakes: [Mistake?], policy: Policy) {
@@ -488,18 +459,16 @@ fn expect_judged_as_modeled(take file: File, mistakes: [Mistake?], policy: Polic
   }
 
   text = file.text_under(banner, count)
-  (grid, verdict) = file.read_under(banner, count, policy) else {
+  expected = file.read_under(banner, count, policy) else {
     expect Document.parse(text, policy) fails _
     return
   }
 
   parsed = Document.parse(text, policy)
-  expect parsed.flaws.is_empty() == (verdict is :sound)
-  expect parsed.is_in_doubt() == (verdict is :in_doubt)
-  expect parsed.flaws.map(found => "{found}")
-    == file.problems_under(banner, count, policy).map(problem => "the header says {problem}")
-  expect written(parsed).utf8_lossy() == expected_output(grid)
-  expect written_portably(parsed)?.utf8_lossy() == expected_portable_output(grid)
+  expect parsed.flaws.map(found => "{found}") == expected.problems
+  expect parsed.is_in_doubt() == expected.is_in_doubt
+  expect written(parsed).utf8_lossy() == expected_output(expected.grid)
+  expect written_portably(parsed)?.utf8_lossy() == expected_portable_output(expected.grid)
   expect_no_silent_loss(parsed)
   expect_round_trip(parsed)
 }
