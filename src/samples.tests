@@ -1,8 +1,13 @@
-// Builds the values and matrices that the tests use.
+// Builds the values, matrices and files that the tests use.
+import ./banner { Banner }
+import ./compact
+import ./document { Document }
 import ./matrix { Matrix, Position, Shape }
 import ./number { Number }
+import ./portable
 import ./tolerance { Tolerance }
 import ./value { Value }
+import ./writer
 
 pub fn at(row: Int, column: Int) -> Position { Position { row, column } }
 
@@ -24,3 +29,18 @@ pub fn matrix_of(stored: [(Int, Int, Str)], columns: Int = 3, is_pattern: Bool =
 
 // Returns a file's text, given the end of its banner and its other lines with "; " between them.
 pub fn file_of(lines: Str) -> Text { "%%MatrixMarket matrix {lines.replace("; ", "\n")}\n" }
+
+// Returns what `rewrite` would write.
+pub fn written(file: Document) -> List<u8> { written_as(file, compact.choose_form(file.matrix)) }
+
+// Returns what `rewrite --portable` would write, or none if it would refuse.
+pub fn written_portably(file: Document) -> List<u8>? {
+  form = portable.form_for(file.matrix) catch _ { return none }
+  written_as(file, form)
+}
+
+fn written_as(file: Document, form: Banner) -> List<u8> {
+  var output = List<u8>()
+  _ = writer.write(file.matrix, form, file.comments, piece => output.extend(piece))
+  output
+}

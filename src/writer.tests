@@ -1,12 +1,9 @@
 import ./document { Document }
-import ./samples { file_of }
+import ./samples { file_of, written }
 
 // Takes and returns a file in the short form that `file_of` reads.
 fn rewritten(lines: Str) -> Text {
-  file = Document.parse(file_of(lines), :reject)
-  var output = List<u8>()
-  form = compact.choose_form(file.matrix)
-  _ = write(file.matrix, form, file.comments, piece => output.extend(piece))
+  output = written(Document.parse(file_of(lines), :reject))
   output.utf8_lossy().trim_prefix("%%MatrixMarket matrix ").trim_suffix("\n").replace("\n", "; ")
 }
 
