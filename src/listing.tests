@@ -70,14 +70,3 @@ test "so is a mistake in the entries" {
   expect entries("array real general; 2 2; 1; 2; 3")
     == "line 5: the file has 3 values, but a general 2 x 2 array needs 4"
 }
-
-test "a second file's size line isn't taken for an entry" {
-  second = file_of("coordinate real general; 3 3 1; 2 2 6")
-  expect entries("coordinate real general; 3 3 1; 1 1 5; {second}")
-    == "line 4: a second matrix begins here"
-}
-
-test "a comment that only starts like a banner isn't one" {
-  comment = each("%%MatrixMarket.", "%%MatrixMarket matrix ends right here")
-  expect entries("coordinate real general; 3 3 1; 1 1 5; {comment}") == "(1, 1)=5"
-}

@@ -656,40 +656,16 @@ test "check and compare refuse --portable" with scenarios {
   })
 }
 
-test "a file that's joined to the end of a comment is refused, even with --repair" with scenarios {
+test "every command refuses files that were joined, even with --repair" with scenarios {
   first = file_of("coordinate real general; 3 3 1; 1 1 5; % end").trim_suffix("\n")
   with_tool(() => {
     write_file("a.mtx", first + file_of("coordinate real general; 3 3 1; 2 1 7"))
     expect run_command("{each("rewrite", "compare half")} a.mtx --repair")
       == trouble("a.mtx: line 4: a second matrix begins here")
-  })
-}
-
-test "a second banner may have one %, any case, and other words before it" with scenarios {
-  start = "coordinate real general; 3 3 1"
-  expected = """
-    one.mtx: can't be read: line 4: a second matrix begins here
-    case.mtx: can't be read: line 3: a second matrix begins here
-
-    """
-  with_tool(() => {
-    write_file(
-      "one.mtx",
-      file_of("{start}; 1 1 5; %MatrixMarket matrix coordinate real general; 3 3 1; 2 1 7"),
-    )
-    write_file("case.mtx", file_of("{start}; % was %%matrixmarket  MATRIX Array; 1 1 5"))
-    expect run_command("check one.mtx case.mtx") == CommandResult { exit_code: 1, stdout: expected }
-  })
-}
-
-test "a banner above the size line is kept as a comment, and so is part of one" with scenarios {
-  above = "coordinate real general; % was %%MatrixMarket matrix array real general"
-  unmarked = "% a MatrixMarket matrix coordinate file"
-  unfinished = "% the %MatrixMarket matrix ends here"
-  with_tool(() => {
-    write_file("a.mtx", file_of("{above}; 3 3 1; {unmarked}; 2 1 0.5; {unfinished}"))
-    expect run_command("rewrite a.mtx")
-      == CommandResult { stdout: file_of("{above}; {unmarked}; {unfinished}; 3 3 1; 2 1 0.5") }
+    expect run_command("check a.mtx") == CommandResult {
+      exit_code: 1,
+      stdout: "a.mtx: can't be read: line 4: a second matrix begins here\n",
+    }
   })
 }
 

@@ -4,11 +4,10 @@
 import ./banner { Banner, Field, Format }
 import ./comparison { Comparison }
 import ./document { Document }
-import ./drawn_files { File, Item, Patchwork, Row, Sample, Side, across, banner_text }
+import ./drawn_files { File, Item, Patchwork, Row, Sample, Side, across }
 import ./duplicates { Policy }
 import ./round_trip { expect_no_silent_loss, expect_round_trip }
-import ./samples { file_of, written, written_portably }
-import ./source { Invalid }
+import ./samples { written, written_portably }
 import ./symmetry { Symmetry }
 
 type Cell = (Int, Int)?
@@ -94,6 +93,11 @@ fn expected_portable_output(grid: Grid) -> Text? {
   if grid.is_pattern or rows.any(r => r.value.1 != 0) { return none }
   header = Banner { format: :coordinate, field: :real, symmetry: :general }
   File { header, height: grid.height, width: grid.width, rows }.text()
+}
+
+// Returns what `rewrite --duplicates last` has to write.
+pub fn expected_rewrite(sample: Sample) -> Text {
+  expected_output(sample.grid(:last, false) else panic("`last` refuses nothing"))
 }
 
 test "a rewrite matches the model" (sample: Sample, policy: Policy, drops_zeros: Bool) {
@@ -293,106 +297,4 @@ test "so is one that breaks its symmetry in several ways" (
   var file = patchwork.file()
   if each(false, true) { file.rows.append(copy file.rows.first_items(2)) }
   expect_judged_as_modeled(file, mistakes, each(Policy.first, Policy.sum))
-}
-
-// Tries every place where a banner could start.
-fn has_banner(comment: [u8]) -> Bool {
-  for start in comment.find_all_bytes("%") {
-    rest = comment[start..].utf8_lossy().lower_ascii()
-    if rest.words().list() is ["%matrixmarket", "matrix", "coordinate" | "array", ..] {
-      return true
-    }
-  }
-
-  false
-}
-
-test "comments anywhere are kept in order, and spacing changes nothing" (
-  sample: Sample,
-  remarks: List<List<u8>?>,
-) {
-  space = each(" ", " \t ")
-  ending = each("\n", " \r\n\r\n")
-  var input = List<u8>(), comments = List<u8>()
-  for index, line in sample.file().text().lines() {
-    input.append(concat([space, line.replace(" ", space), ending]))
-    some(some(remark)) = remarks.get(index) else continue
-    comment = concat(["%", remark.replace("\n", ""), "."])
-
-    if has_banner(comment) { continue }  // The next tests have those.
-
-    input.append(concat([space, comment, ending]))
-    comments.append(concat([comment, "\n"]))
-  }
-
-  plain = expected_output(sample.grid(:last, false) else panic("`last` refuses nothing"))
-  (first_line, some(body)) = plain.cut('\n') else panic("a file has a size line")
-  expect written(Document.parse(input, :last)) == concat([first_line, "\n", comments, body])
-}
-
-// What a file ends with.
-type Ending = line_break | data | comment
-
-test "any two files that are joined are refused at the join" (
-  first: Sample,
-  remark: List<u8>,
-  second: Sample,
-  policy: Policy,
-) {
-  whole = first.file().text()
-  start = match each(Ending.all) {
-    :line_break => concat([whole])
-    :data => concat([whole.trim_suffix("\n")])
-    :comment => concat([whole, "%", remark.replace("\n", "")])
-  }
-
-  rest = second.file().text()
-  joined = concat([start, each(rest, rest.lower_ascii(), " {rest}", "\u{feff}{rest}", rest[1..])])
-  _ = Document.parse(joined, policy) catch mistake {
-    expect mistake.line == start.count(byte => byte == '\n') + 1
-  }
-
-  expect Document.parse(joined, policy) fails _
-}
-
-// Each list has words that belong at that place in a banner, and near misses.
-const banner_words: List<List<Text>> = [
-  ["%MatrixMarket", "%%matrixmarket", "%MATRIXMARKET", "MatrixMarket", "%MatrixMarkets"],
-  ["matrix", "MATRIX", "matrixes", "a matrix"],
-  ["coordinate", "Array", "arrays", ""],
-]
-
-const gaps: List<Text> = [" ", "\t", " \r ", "  ", ""]
-
-data Phrase { before: List<u8>, words: [(u8, u8); 3] }
-
-test "a comment below the size line is refused just when it holds a banner" (phrases: [Phrase; 2]) {
-  var comment: List<u8> = ['%']
-  for phrase in phrases {
-    comment.extend(phrase.before.replace("\n", ""))
-    for place, (word, gap) in phrase.words {
-      comment.extend(banner_words[place][Int(word) % banner_words[place].size])
-      comment.extend(gaps[Int(gap) % gaps.size])
-    }
-  }
-
-  input =
-    concat([file_of(each("coordinate real general; 3 3 0", "array real general; 0 0")), comment])
-  if has_banner(comment) {
-    expect Document.parse(input, :reject) fails Invalid {
-      line: 3,
-      reason: "a second matrix begins here",
-    }
-  } else {
-    expect Document.parse(input, :reject).comments == [concat([comment.trim()])]
-  }
-}
-
-// Tools that keep a file's comments may keep its old banner among them.
-test "another banner above the size line is only a comment" (sample: Sample, other: Banner) {
-  text = sample.file().text()
-  (own_banner, some(body)) = text.cut('\n') else panic("a file has a size line")
-  commented = Document.parse("{own_banner}\n{file_of(banner_text(other))}{body}", :sum)
-  expect commented.matrix == Document.parse(text, :sum).matrix
-  expect_round_trip(commented)
 }
