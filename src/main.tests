@@ -13,9 +13,12 @@ const sample_files = [
   ("twice", "coordinate real symmetric; 3 3 2; 2 1 0.2; 2 1 0.3"),
 ]
 
+// Saves a file, given in the short form that `file_of` reads.
+fn write_matrix(name: Str, lines: Str) { write_file(name, file_of(lines)) }
+
 fn with_tool(scene: fn()) {
   scenarios.run(main, autostart: false, () => {
-    for (name, lines) in sample_files { write_file(name, file_of(lines)) }
+    for (name, lines) in sample_files { write_matrix(name, lines) }
     scene()
   })
 }
@@ -123,7 +126,7 @@ test "compare says how two matrices differ" with scenarios {
 
 test "compare shows only the first ten differences" with scenarios {
   with_tool(() => {
-    write_file("ones", file_of("array real general; 12 1{"; 1".repeat(12)}"))
+    write_matrix("ones", "array real general; 12 1{"; 1".repeat(12)}")
     expect run_command("compare ones -", input: file_of("coordinate real general; 12 1 0")).stdout
       .ends_with("  (10, 1): 1 versus 0\n  and 2 more\n")
   })
@@ -250,18 +253,19 @@ test "a file can't send control codes to the terminal" with scenarios {
 }
 
 test "compare passes differences that are within a tolerance" with scenarios {
+  second = "array real general; 2 2; 4.0; 0.10000000000000001; 1.0000000000000001D-01; -3e-17"
   with_tool(() => {
-    write_file("a.mtx", file_of("coordinate real symmetric; 2 2 2; 1 1 4; 2 1 0.1"))
-    write_file(
-      "b.mtx",
-      file_of("array real general; 2 2; 4.0; 0.10000000000000001; 1.0000000000000001D-01; -3e-17"),
-    )
+    write_matrix("a.mtx", "coordinate real symmetric; 2 2 2; 1 1 4; 2 1 0.1")
+    write_matrix("b.mtx", second)
     expect run_command("compare a.mtx b.mtx --rel-tol 1D-15 --abs-tol 3e-17")
       == CommandResult { stdout: "close matrices: 3 positions differ, 0 beyond tolerance\n" }
   })
 }
 
 test "compare lists the ten worst of those beyond it" with scenarios {
+  first = "array real general; 4 4; 100; 100; 1; 2; 3; 4; 5; 6; 7; 8; 9; 10; 1000; 1e-9; 0; 12"
+  second = "array real general; 4 4; 99; 98.99; 2; 4; 6; -4; 5; 7; 7.5; 8.25; 0; 10.2; "
+    + "1010; 2e-9; 3; 12"
   expected = """
     different matrices: 14 positions differ, 12 beyond tolerance
       (3, 3): 9 versus 0
@@ -278,25 +282,16 @@ test "compare lists the ten worst of those beyond it" with scenarios {
 
     """
   with_tool(() => {
-    write_file(
-      "a.mtx",
-      file_of(
-        "array real general; 4 4; 100; 100; 1; 2; 3; 4; 5; 6; 7; 8; 9; 10; 1000; 1e-9; 0; 12"
-      ),
-    )
-    write_file(
-      "b.mtx",
-      file_of(
-        "array real general; 4 4; 99; 98.99; 2; 4; 6; -4; 5; 7; 7.5; 8.25; 0; "
-          + "10.2; 1010; 2e-9; 3; 12"
-      ),
-    )
+    write_matrix("a.mtx", first)
+    write_matrix("b.mtx", second)
     expect run_command("compare a.mtx b.mtx --rel-tol 0.01")
       == CommandResult { exit_code: 1, stdout: expected }
   })
 }
 
 test "compare measures a complex difference by its modulus" with scenarios {
+  second = "coordinate complex general; 2 2 4; 1 1 1.3 1.4; 2 1 1.4 1.4; 1 2 1.6 1; "
+    + "2 2 1.3 0.59999999999999999999"
   expected = """
     different matrices: 4 positions differ, 3 beyond tolerance
       (1, 2): 1+1i versus 1.6+1i
@@ -305,23 +300,16 @@ test "compare measures a complex difference by its modulus" with scenarios {
 
     """
   with_tool(() => {
-    write_file(
-      "a.mtx",
-      file_of("coordinate complex general; 2 2 4; 1 1 1 1; 2 1 1 1; 1 2 1 1; 2 2 1 1"),
-    )
-    write_file(
-      "b.mtx",
-      file_of(
-        "coordinate complex general; 2 2 4; 1 1 1.3 1.4; 2 1 1.4 1.4; "
-          + "1 2 1.6 1; 2 2 1.3 0.59999999999999999999"
-      ),
-    )
+    write_matrix("a.mtx", "coordinate complex general; 2 2 4; 1 1 1 1; 2 1 1 1; 1 2 1 1; 2 2 1 1")
+    write_matrix("b.mtx", second)
     expect run_command("compare a.mtx b.mtx --abs-tol 0.5")
       == CommandResult { exit_code: 1, stdout: expected }
   })
 }
 
 test "compare ranks exactly, however far apart the exponents are" with scenarios {
+  first = "array real general; 4 1; 1e999999999999; 1e999999999999; 1e999999999999; 1e999999999999"
+  second = "array real general; 4 1; 1e-999999999999; -1e-999999999999; 0; -2e-999999999999"
   expected = """
     different matrices: 4 positions differ, 2 beyond tolerance
       (4, 1): 1e999999999999 versus -2e-999999999999
@@ -329,17 +317,8 @@ test "compare ranks exactly, however far apart the exponents are" with scenarios
 
     """
   with_tool(() => {
-    write_file(
-      "a.mtx",
-      file_of(
-        "array real general; 4 1; 1e999999999999; 1e999999999999; "
-          + "1e999999999999; 1e999999999999"
-      ),
-    )
-    write_file(
-      "b.mtx",
-      file_of("array real general; 4 1; 1e-999999999999; -1e-999999999999; 0; -2e-999999999999"),
-    )
+    write_matrix("a.mtx", first)
+    write_matrix("b.mtx", second)
     expect run_command("compare a.mtx b.mtx --abs-tol 1e999999999999")
       == CommandResult { exit_code: 1, stdout: expected }
   })
@@ -348,7 +327,7 @@ test "compare ranks exactly, however far apart the exponents are" with scenarios
 test "a tolerance of 0 still counts and ranks" with scenarios {
   option = "{each("--rel-tol", "--abs-tol")} {each("0", "-0.0")}"
   with_tool(() => {
-    write_file("a", file_of("array real general; 2 1; 1; 1"))
+    write_matrix("a", "array real general; 2 1; 1; 1")
     expect run_command("compare a - {option}", input: file_of("array real general; 2 1; 2; 3"))
       == different(
         "2 positions differ, 2 beyond tolerance\n  (2, 1): 1 versus 3\n  (1, 1): 1 versus 2"
@@ -370,9 +349,9 @@ test "a tolerance leaves compare's other answers alone" with scenarios {
     "half twice --duplicates equal",
   )
   with_tool(() => {
-    write_file("wide", file_of("coordinate real general; 3 4 0"))
-    write_file("dot", file_of("coordinate pattern general; 3 3 1; 2 1"))
-    write_file("dots", file_of("coordinate pattern symmetric; 3 3 1; 2 1"))
+    write_matrix("wide", "coordinate real general; 3 4 0")
+    write_matrix("dot", "coordinate pattern general; 3 3 1; 2 1")
+    write_matrix("dots", "coordinate pattern symmetric; 3 3 1; 2 1")
     expect run_command("compare {files} --abs-tol 9") == run_command("compare {files}")
   })
 }
@@ -403,6 +382,8 @@ test "a bad tolerance is refused by name" with scenarios {
 }
 
 test "check lists the pairs that are beyond a tolerance" with scenarios {
+  lines = "coordinate real general; 4 4 12; 1 1 4; 2 1 0.1; 1 2 0.10000000000000001; "
+    + "3 1 2; 1 3 2.5; 2 2 4; 4 1 5e-16; 1 4 -6e-16; 3 2 -1; 2 3 -1; 3 4 7; 4 4 4"
   expected = """
     k.mtx: ok
       header:        coordinate real general
@@ -417,19 +398,17 @@ test "check lists the pairs that are beyond a tolerance" with scenarios {
 
     """
   with_tool(() => {
-    write_file(
-      "k.mtx",
-      file_of(
-        "coordinate real general; 4 4 12; 1 1 4; 2 1 0.1; "
-          + "1 2 0.10000000000000001; 3 1 2; 1 3 2.5; 2 2 4; 4 1 5e-16; 1 4 -6e-16; 3 2 -1; 2 3 -1; 3 4 7; 4 4 4"
-      ),
-    )
+    write_matrix("k.mtx", lines)
     expect run_command("check k.mtx --rel-tol 1e-12 --abs-tol 1e-13")
       == CommandResult { stdout: expected }
   })
 }
 
 test "check finds the nearest symmetry of each square, general matrix of values" with scenarios {
+  hermitian = "coordinate complex general; 2 2 4; 1 1 4 1e-17; 2 1 1 2; "
+    + "1 2 1 -2.0000000000000004; 2 2 3 0"
+  skew = "coordinate real general; 4 4 10; 2 1 1; 1 2 -1; 3 1 2; 1 3 -2; 4 1 3; "
+    + "1 4 -3; 3 2 0.25; 2 3 0.25; 2 2 0.3; 4 4 5e-13"
   expected = """
     herm.mtx: ok
       header:        coordinate complex general
@@ -473,29 +452,18 @@ test "check finds the nearest symmetry of each square, general matrix of values"
 
     """
   with_tool(() => {
-    write_file(
-      "herm.mtx",
-      file_of(
-        "coordinate complex general; 2 2 4; 1 1 4 1e-17; 2 1 1 2; "
-          + "1 2 1 -2.0000000000000004; 2 2 3 0"
-      ),
-    )
-    write_file(
-      "skew.mtx",
-      file_of(
-        "coordinate real general; 4 4 10; 2 1 1; 1 2 -1; 3 1 2; 1 3 -2; 4 1 3; "
-          + "1 4 -3; 3 2 0.25; 2 3 0.25; 2 2 0.3; 4 4 5e-13"
-      ),
-    )
-    write_file("sym.mtx", file_of("coordinate real symmetric; 2 2 2; 1 1 0.5; 2 1 1"))
-    write_file("pattern.mtx", file_of("coordinate pattern general; 2 2 1; 2 1"))
-    write_file("wide.mtx", file_of("coordinate real general; 2 3 1; 2 1 0.5"))
+    write_matrix("herm.mtx", hermitian)
+    write_matrix("skew.mtx", skew)
+    write_matrix("sym.mtx", "coordinate real symmetric; 2 2 2; 1 1 0.5; 2 1 1")
+    write_matrix("pattern.mtx", "coordinate pattern general; 2 2 1; 2 1")
+    write_matrix("wide.mtx", "coordinate real general; 2 3 1; 2 1 0.5")
     expect run_command("check herm.mtx skew.mtx sym.mtx pattern.mtx wide.mtx --abs-tol 1e-12")
       == CommandResult { stdout: expected }
   })
 }
 
 test "a tolerance doesn't excuse a wrong header" with scenarios {
+  lines = "coordinate real symmetric; 2 2 3; 1 1 4; 2 1 0.3; 1 2 0.30000000000000004"
   expected = """
     claimed.mtx: misdescribed, and needs --repair
       problem:       the header says symmetric, but line 5 lists (1, 2), which isn't below the diagonal
@@ -510,10 +478,7 @@ test "a tolerance doesn't excuse a wrong header" with scenarios {
 
     """
   with_tool(() => {
-    write_file(
-      "claimed.mtx",
-      file_of("coordinate real symmetric; 2 2 3; 1 1 4; 2 1 0.3; 1 2 0.30000000000000004"),
-    )
+    write_matrix("claimed.mtx", lines)
     expect run_command("check claimed.mtx --rel-tol 1e-15")
       == CommandResult { exit_code: 1, stdout: expected }
   })
@@ -534,12 +499,12 @@ test "both counts group their thousands, and ten are shown" with scenarios {
   var lines = "coordinate real general; 1235 1235 1234"
   for row in 2..=1235 { lines.add("; {row} 1 {row}") }
   with_tool(() => {
-    write_file("long", file_of(lines))
+    write_matrix("long", lines)
     checked = run_command("check long --abs-tol 5").stdout
     expect checked.contains(" 1,234 pairs differ, 1,230 beyond tolerance\n    (1235, 1) is 1235 ")
     expect checked.contains(" but (1, 1226) is 0\n    and 1220 more\n  compact form:")
 
-    write_file("empty", file_of("coordinate real general; 1235 1235 0"))
+    write_matrix("empty", "coordinate real general; 1235 1235 0")
     compared = run_command("compare long empty --abs-tol 5").stdout
     expect compared.contains(": 1,234 positions differ, 1,230 beyond tolerance\n")
     expect compared.ends_with("\n  (1226, 1): 1226 versus 0\n  and 1220 more\n")
@@ -549,7 +514,7 @@ test "both counts group their thousands, and ten are shown" with scenarios {
 fn portable_file(lines: Str) -> Text { file_of("coordinate real general; {lines}") }
 
 fn expect_portable(lines: Str, expected: Str, flags: Str = "") {
-  write_file("a.mtx", file_of(lines))
+  write_matrix("a.mtx", lines)
   expect run_command("rewrite a.mtx --portable {flags}")
     == CommandResult { stdout: portable_file(expected) }
 }
@@ -608,7 +573,7 @@ test "--portable works with standard input, a policy and -o" with scenarios {
 test "--portable needs --repair for a matrix that's in doubt" with scenarios {
   count = "mtx: a.mtx: the header says 3 entries, but the file lists 2\n"
   with_tool(() => {
-    write_file("a.mtx", file_of("coordinate real symmetric; 2 2 3; 1 1 1; 2 1 5"))
+    write_matrix("a.mtx", "coordinate real symmetric; 2 2 3; 1 1 1; 2 1 5")
     expect run_command("rewrite a.mtx --portable") == CommandResult {
       exit_code: 2,
       stderr: "{count}mtx: a.mtx: the matrix is in doubt; use --repair to go by the entries\n",
@@ -677,7 +642,7 @@ test "a pair that disagrees says how many mirrors it leaves out" with scenarios 
 
     """
   with_tool(() => {
-    write_file("a.mtx", file_of("coordinate real symmetric; {lines}"))
+    write_matrix("a.mtx", "coordinate real symmetric; {lines}")
     expect run_command("rewrite a.mtx --repair")
       == CommandResult { stdout: file_of("coordinate real general; {lines}"), stderr: problems }
     expect run_command("compare a.mtx half --repair").stderr == problems
@@ -708,7 +673,7 @@ test "a bad diagonal doesn't hide that both triangles are used" with scenarios {
 
     """
   with_tool(() => {
-    write_file("a.mtx", file_of("coordinate real skew-symmetric; 3 3 3; 1 1 5; 2 1 1; 1 3 2"))
+    write_matrix("a.mtx", "coordinate real skew-symmetric; 3 3 3; 1 1 5; 2 1 1; 1 3 2")
     expect run_command("check a.mtx") == CommandResult { exit_code: 1, stdout: expected }
   })
 }
@@ -730,7 +695,7 @@ test "a pair that disagrees doesn't hide a bad diagonal" with scenarios {
 
     """
   with_tool(() => {
-    write_file("a.mtx", file_of(lines))
+    write_matrix("a.mtx", lines)
     expect run_command("check a.mtx --duplicates sum")
       == CommandResult { exit_code: 1, stdout: expected }
   })
@@ -744,7 +709,7 @@ test "sum says that it counts a pair's halves once, and needs no --repair" with 
     """
   once = file_of("coordinate integer symmetric; 2 2 1; 2 1 1")
   with_tool(() => {
-    write_file("a.mtx", file_of("coordinate real symmetric; 2 2 2; 2 1 1; 1 2 1"))
+    write_matrix("a.mtx", "coordinate real symmetric; 2 2 2; 2 1 1; 1 2 1")
     expect run_command("rewrite a.mtx --duplicates sum")
       == CommandResult { stdout: once, stderr: problems }
     expect run_command("compare a.mtx - --duplicates sum", input: once)
@@ -767,7 +732,7 @@ test "halves are paired once their duplicates are added up" with scenarios {
 
     """
   with_tool(() => {
-    write_file("a.mtx", file_of(lines))
+    write_matrix("a.mtx", lines)
     expect run_command("check a.mtx --duplicates sum")
       == CommandResult { exit_code: 1, stdout: expected }
   })
@@ -786,7 +751,7 @@ test "a refusal says which exponent may be too large" with scenarios {
   reason = "'1.5e-1000000000000000000' has an exponent beyond 10^18, "
     + "as written or at its last nonzero digit"
   with_tool(() => {
-    write_file("far.mtx", file_of("coordinate real general; 1 1 1; 1 1 1.5e-1000000000000000000"))
+    write_matrix("far.mtx", "coordinate real general; 1 1 1; 1 1 1.5e-1000000000000000000")
     expect run_command("check far.mtx")
       == CommandResult { exit_code: 1, stdout: "far.mtx: can't be read: line 3: {reason}\n" }
     expect run_command("rewrite far.mtx") == trouble("far.mtx: line 3: {reason}")
@@ -806,7 +771,7 @@ test "sum has nothing to say of a pattern's halves" with scenarios {
 
     """
   with_tool(() => {
-    write_file("a.mtx", file_of("coordinate pattern symmetric; 3 3 4; 2 1; 1 2; 2 1; 3 3"))
+    write_matrix("a.mtx", "coordinate pattern symmetric; 3 3 4; 2 1; 1 2; 2 1; 3 3")
     expect run_command("check a.mtx --duplicates sum")
       == CommandResult { exit_code: 1, stdout: expected }
   })
@@ -825,7 +790,7 @@ test "check counts a skew-symmetric array's diagonal as stored zeros" with scena
 
     """
   with_tool(() => {
-    write_file("a.mtx", file_of("array real skew-symmetric; 3 3; 1.5; 0; -2"))
+    write_matrix("a.mtx", "array real skew-symmetric; 3 3; 1.5; 0; -2")
     expect run_command("check a.mtx") == CommandResult { stdout: expected }
   })
 }
@@ -860,19 +825,16 @@ test "without a tolerance, compare lists differences by column and then row" wit
 
     """
   with_tool(() => {
-    write_file(
-      "a.mtx",
-      file_of("array integer general; 4 3; 1; 2; 3; 4; 5; 6; 7; 8; 9; 10; 11; 12"),
-    )
-    write_file("b.mtx", file_of("coordinate real general; 4 3 1; 2 1 2.0"))
+    write_matrix("a.mtx", "array integer general; 4 3; 1; 2; 3; 4; 5; 6; 7; 8; 9; 10; 11; 12")
+    write_matrix("b.mtx", "coordinate real general; 4 3 1; 2 1 2.0")
     expect run_command("compare a.mtx b.mtx") == CommandResult { exit_code: 1, stdout: expected }
   })
 }
 
 test "no tolerance passes a difference between patterns" with scenarios {
   with_tool(() => {
-    write_file("a.mtx", file_of("coordinate pattern general; 2 2 1; 2 1"))
-    write_file("b.mtx", file_of("coordinate pattern symmetric; 2 2 1; 2 1"))
+    write_matrix("a.mtx", "coordinate pattern general; 2 2 1; 2 1")
+    write_matrix("b.mtx", "coordinate pattern symmetric; 2 2 1; 2 1")
     expect run_command("compare a.mtx b.mtx --abs-tol 9")
       == different("1 position differs\n  (1, 2): 0 versus 1")
   })
@@ -881,7 +843,7 @@ test "no tolerance passes a difference between patterns" with scenarios {
 test "under a tolerance, equal matrices are still the same and not just close" with scenarios {
   input = file_of("coordinate real symmetric; 2 2 1; 2 1 .25")
   with_tool(() => {
-    write_file("a.mtx", file_of("array real general; 2 2; 0; 0.25; 25e-2; 0"))
+    write_matrix("a.mtx", "array real general; 2 2; 0; 0.25; 25e-2; 0")
     expect run_command("compare a.mtx - --rel-tol 0.5", input: input)
       == CommandResult { stdout: "same matrix, though the files store different zeros\n" }
   })
@@ -903,7 +865,7 @@ test "a Hermitian header on a matrix that isn't square gets no word on its field
 
     """
   with_tool(() => {
-    write_file("a.mtx", file_of("array integer hermitian; 2 3 3; 1 1 2.5; 2 3 1"))
+    write_matrix("a.mtx", "array integer hermitian; 2 3 3; 1 1 2.5; 2 3 1")
     expect run_command("check a.mtx") == CommandResult { exit_code: 1, stdout: expected }
   })
 }
@@ -922,7 +884,7 @@ test "the nearest symmetry comes before both compact forms" with scenarios {
 
     """
   with_tool(() => {
-    write_file("a.mtx", file_of("coordinate complex general; 2 2 3; 2 1 0 5; 1 2 0 -5.1; 2 2 0 0"))
+    write_matrix("a.mtx", "coordinate complex general; 2 2 3; 2 1 0 5; 1 2 0 -5.1; 2 2 0 0")
     expect run_command("check a.mtx --abs-tol 1") == CommandResult { stdout: expected }
   })
 }
