@@ -1,22 +1,7 @@
 #!/bin/sh
 # Tests the output and exit codes of the built program, $PROGRAM. It runs in an empty folder.
 set -eu
-
-# Runs a command, saves what it prints in the files out and err, and checks its exit code.
-expect_exit() {
-  expected_code=$1
-  shift
-  code=0
-  "$@" > out 2> err || code=$?
-  if [ "$code" != "$expected_code" ]; then
-    echo "$*: expected exit code $expected_code, but got $code: $(cat err)"
-    exit 1
-  fi
-}
-
-expect_text() {
-  grep -qF -- "$2" "$1" || { echo "expected '$2' in $1, but got: $(cat "$1")"; exit 1; }
-}
+. "$(dirname "$0")/helpers.sh"
 
 cat > report.mtx <<'END'
 %%MatrixMarket matrix coordinate real general
@@ -38,10 +23,10 @@ cat > expected <<'END'
 END
 
 expect_exit 0 "$PROGRAM" rewrite - < report.mtx
-diff expected out
+expect_same expected out
 
 expect_exit 0 "$PROGRAM" rewrite report.mtx -o small.mtx
-diff expected small.mtx
+expect_same expected small.mtx
 
 # However the two are named, the output never replaces the input, and may replace any other file.
 cp report.mtx original
@@ -51,12 +36,12 @@ for input in report.mtx link.mtx hard.mtx /dev/stdin -; do
   for output in report.mtx "$PWD/report.mtx" link.mtx hard.mtx; do
     expect_exit 2 "$PROGRAM" rewrite "$input" --drop-zeros -o "$output" < report.mtx
     expect_text err 'names the input'
-    cmp original "$output"
+    expect_same original "$output"
   done
 
   cp original other.mtx
   expect_exit 0 "$PROGRAM" rewrite "$input" -o other.mtx < report.mtx
-  diff expected other.mtx
+  expect_same expected other.mtx
 done
 
 expect_exit 2 "$PROGRAM" rewrite missing
