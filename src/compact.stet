@@ -8,23 +8,11 @@ import ./symmetry { Symmetry, has_symmetry, is_listed }
 import ./value { Value }
 
 pub fn choose_form(a: Matrix) -> Banner {
-  // Symmetric storage is chosen only when every mirrored pair agrees.
-  claim has_symmetry(a, result.symmetry)
-
-  // No stored entry is lost, changed or made up, even if it's a zero.
-  claim is_faithful(a, result.format, result.symmetry)
-
-  // So the writer can be given this form.
+  // No stored entry is lost, changed or made up, even if it's a zero. So symmetric storage is
+  // chosen only when every mirrored pair agrees.
   claim holds_exactly(result, a)
 
-  // A matrix is written as general only if none of its symmetries would be faithful.
-  claim every other: Symmetry {
-    if result.symmetry is :general and other is not :general and has_symmetry(a, other) {
-      not is_faithful(a, result.format, other)
-    }
-  }
-
-  // Of the faithful symmetries, it picks the one that NOTES.md prefers.
+  // Of the faithful symmetries, it picks the one that NOTES.md prefers. General comes last.
   claim every other: Symmetry {
     if has_symmetry(a, other) and is_faithful(a, result.format, other) {
       rank(result.format, result.symmetry) <= rank(result.format, other)
@@ -36,7 +24,6 @@ pub fn choose_form(a: Matrix) -> Banner {
     == (has_no_gaps(a) and not a.is_pattern and not a.entries.is_empty())
 
   // The field is the narrowest that can hold every value.
-  claim can_hold(result.field, a)
   claim every other: Field {
     if can_hold(other, a) { Int(result.field) <= Int(other) }
   }

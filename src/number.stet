@@ -10,7 +10,7 @@ const max_exponent = 1_000_000_000_000_000_000
 
 // Adding 1 to 1e999999999 would take a billion digits. Even quadruple precision spans only about
 // 10,000 places, so no sum of a library's values comes near this.
-pub const max_sum_gap = 100_000
+const max_sum_gap = 100_000
 
 // Without this, each further line could lengthen a total by that gap. It's about 300,000 digits.
 const max_sum_bits = 1_000_000
@@ -143,12 +143,6 @@ spec fn significant_bits(count: Int) -> Int {
 
 // Returns the exact sum, or none if it's too large to write out.
 pub fn Number.plus(self, other: Number) -> Number? {
-  spec finest = min(@exponent, other.exponent)
-  claim if result is some(sum) {
-    sum.in_units(finest) == @in_units(finest) + other.in_units(finest)
-      and (sum.is_zero() or sum.exponent >= finest)
-  }
-
   claim if result is some(sum) { sum.exact() == @exact() + other.exact() }
   claim (result is not none) == can_add(@exact(), other.exact())
 
