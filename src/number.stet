@@ -88,21 +88,21 @@ pub fn Number.is_below(self, other: Number) -> Bool {
   @to_huge().compare(other.to_huge()) < 0
 }
 
-// Two numbers are `==` just when they have the same value.
-pub proof fn equality_is_exact(a: Number, b: Number) {
+// Two numbers are `==` just when they're the same count of the finer of their two units.
+pub proof fn equality_in_finer_unit(a: Number, b: Number) {
   spec unit = min(a.exponent, b.exponent)
   claim (a == b) == (a.in_units(unit) == b.in_units(unit))
 
   a.coefficient.equals_by_value(b.coefficient)
 }
 
-// The same holds on the common scale.
-pub proof fn equal_if_exactly_equal(a: Number, b: Number) {
+// So they're `==` just when they have the same value on the scale that all numbers share.
+pub proof fn equality_on_common_scale(a: Number, b: Number) {
   about a.exact(), b.exact()
   claim (a == b) == (a.exact() == b.exact())
 
   unit = min(a.exponent, b.exponent)
-  equality_is_exact(a, b)
+  equality_in_finer_unit(a, b)
   rescale(a, unit)
   rescale(b, unit)  // Both are scaled by the same factor.
 }
