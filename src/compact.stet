@@ -153,7 +153,6 @@ pub proof fn order_is_ignored(a: Matrix, b: Matrix, symmetry: Symmetry) {
 
   prove every position: Position { a.entries.get(position) == b.entries.get(position) }
   prove every position: Position { a.value_at(position) == b.value_at(position) }
-  prove has_no_gaps(a) == has_no_gaps(b)
   prove every field: Field { can_hold(field, a) == can_hold(field, b) }
   prove every kind: Symmetry { has_symmetry(a, kind) == has_symmetry(b, kind) }
 

@@ -30,29 +30,18 @@ pub fn expand(edit entries: Map<Position, Value>, symmetry: Symmetry, unpaired: 
 
 // Stores a zero in each gap on the diagonal of a matrix that has `side` rows and columns.
 pub fn fill_diagonal(edit entries: Map<Position, Value>, side: Int) {
-  claim is_diagonal_filled(entries, old entries, side)
-
-  for index in 1..=side {
-    invariant is_diagonal_filled(entries, old entries, index - 1)
-
-    _ = entries.get_or_insert(Position { row: index, column: index }, Value.zero())
-  }
-}
-
-// The gaps on the diagonal hold zeros as far as `last_row`, and nothing else has changed.
-spec fn is_diagonal_filled(
-  entries: Map<Position, Value>,
-  before: Map<Position, Value>,
-  last_row: Int,
-) -> Bool {
-  every position: Position {
-    if not before.has(position)
-        and position.row == position.column
-        and 1 <= position.row <= last_row {
+  claim every position: Position {
+    if position.row == position.column
+        and 1 <= position.row <= side
+        and not (old entries).has(position) {
       entries.get(position) is some(filled) and filled.is_zero()
     } else {
-      entries.get(position) == before.get(position)
+      entries.get(position) == (old entries).get(position)
     }
+  }
+
+  for index in 1..=side {
+    _ = entries.get_or_insert(Position { row: index, column: index }, Value.zero())
   }
 }
 

@@ -31,7 +31,6 @@ pub fn between(
 
   beyond = positions_beyond(a, b, differing, tolerance)
   worst = ten_worst(a, :matrix(b), beyond)
-  prove every at: Position { differing.has(at) == (a.exact_at(at) != b.exact_at(at)) }
 
   prove every at: Position {
     beyond.has(at) == not is_within(tolerance, a.exact_at(at), b.exact_at(at))

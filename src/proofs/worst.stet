@@ -45,10 +45,7 @@ proof fn worst_are_shared(
   require all_a.size == all_b.size, every at: Position { all_a.has(at) == all_b.has(at) }
   claim every at in a { b.has(at) }
 
-  if a.first_where(at => not b.has(at)) is some(missing) {
-    prove every at in b { a.has(at) }
-    pigeonhole(b + [missing], at => at, a)
-  }
+  if a.first_where(at => not b.has(at)) is some(missing) { pigeonhole(b + [missing], at => at, a) }
 }
 
 proof fn only_one_tally(
