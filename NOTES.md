@@ -35,6 +35,5 @@
 ### Reports
 - A pattern isn't the same as a matrix of ones.
 - A diagonal position is its own mirror, so it's off by twice its value under skew symmetry, and by twice its imaginary part under Hermitian symmetry.
-- A matrix that isn't square is told so, and nothing else about its header's symmetry.
 - Under a tolerance, the counts of what differs and of what's beyond it group their thousands by commas. The number in `and 1234 more` has none, and nor do the counts of mirrors that are left out and of pairs that `sum` counts once.
 - Reports and messages escape any control codes that they quote.

@@ -1,25 +1,32 @@
 # mtx
 
-Checks Matrix Market files, finds their true symmetry, rewrites them in their most compact faithful form, and tells whether two files hold the same matrix. It reads the coordinate and array formats, with every field and symmetry. Values are exact decimals, so `1500`, `1.5e3`, `.15D+04` and `0.15+004` are equal, and nothing is rounded.
+`mtx` is a command that checks Matrix Market files, finds their true symmetry and rewrites them in their most compact faithful form. It can also tell whether two files hold the same matrix. It's for the volunteers on a numerical library, who get bug reports with matrices attached, often under headers that misdescribe them.
 
-Build it with `stet release -o out/mtx`.
+A Matrix Market file holds one matrix as plain text. Its first line, the banner, names three things:
+- The **format** is `array` if the file lists every value in column order, or `coordinate` if it lists just some entries, each as a row, a column and a value.
+- The **field** is `integer`, `real` or `complex`, or `pattern` if there are positions but no values.
+- The **symmetry** is `general`, `symmetric`, `skew-symmetric` or `hermitian`. With any but the first, the file lists only the lower triangle, and each entry implies its mirror across the diagonal.
 
-| Command | What it does | Exit code |
-|-|-|-|
-| `mtx check FILE...` | Reports each file's mistakes, true symmetry and compact form | 0 if all are sound, 1 if one has a mistake |
-| `mtx rewrite FILE [-o OUT] [--drop-zeros] [--portable]` | Writes the compact form, or one for a simple loader, sorted by column and then row | 0 |
-| `mtx compare FIRST SECOND` | Compares sizes and values, and shows the first ten differences | 0 if they're the same or within a tolerance, 1 if not |
+Next comes the size line, with the numbers of rows, columns and (in coordinate format) entries, and then the entries themselves. Lines that start with `%` are comments. `mtx` reads values as exact decimals, so `1500`, `1.5e3`, `.15D+04` and `0.15+004` are equal, and nothing is rounded.
 
-A file named `-` is standard input, and can be named once. A command that can't do its job exits with 2, or with 141 if its output's reader goes away.
+## Build it and try it
+You need the Stet toolchain. Run this in the project's folder to build the program as out/mtx:
+
+```sh
+stet release -o out/mtx
+```
+
+This example makes a file whose banner says general, though its matrix is symmetric. Then it checks the file, rewrites it, and confirms that a smaller copy holds the same matrix. Type what follows each `$`, and the lines up to `END`.
 
 ```console
-$ cat report.mtx
+$ cat > report.mtx <<'END'
 %%MatrixMarket matrix coordinate real general
 3 3 4
 1 3 2.50
 1 1 4.0E+00
 3 1 0.25D+01
 2 2 0.0
+END
 $ out/mtx check report.mtx
 report.mtx: ok
   header:        coordinate real general
@@ -40,8 +47,22 @@ $ out/mtx compare report.mtx small.mtx
 same matrix, though the files store different zeros
 ```
 
+## How far you can trust it
+Stet's compiler proves the main rules for every input. Numbers are read and printed exactly. Symmetric storage is chosen only when every mirrored pair agrees. A rewrite lists or implies just the entries that were stored, and keeps the zeros among them unless you ask to drop them. Once it has loaded two files, `compare` passes them just when their matrices are the same, or within your tolerance.
+
+It's only tested that well-formed files are accepted, and that a rewritten file reads back as the same matrix. The options, the words of the reports and saving to a file are only tested too, and no proof rules out a crash. [The last section](#whats-proved-and-whats-tested) has both lists in full.
+
+## Commands
+| Command | What it does | Exit code |
+|-|-|-|
+| `mtx check FILE...` | Reports each file's mistakes, true symmetry and compact form | 0 if all are sound, 1 if one has a mistake |
+| `mtx rewrite FILE [-o OUT] [--drop-zeros] [--portable]` | Writes the compact form, or one for a simple loader, sorted by column and then row | 0 |
+| `mtx compare FIRST SECOND` | Compares sizes and values, and shows the first ten differences | 0 if they're the same or within a tolerance, 1 if not |
+
+A file named `-` is standard input, and can be named once. A command that can't do its job exits with 2, or with 141 if its output's reader goes away.
+
 ## Files for a simple loader
-`rewrite --portable` always writes `coordinate real general`, with a line for each stored entry in both triangles. Values are spelled as in any real file, so 1500 is `1500` and 100000 is `1e5`. It works with `rewrite`'s other options, and `check` and `compare` refuse it.
+`rewrite --portable` always writes `coordinate real general`, with a line for each stored entry in both triangles. Values are spelled as in any real file, so 1500 is `1500` and 100000 is `1e5`. It works with `rewrite`'s other options, and `check` and `compare` refuse it. This example uses small.mtx from above.
 
 ```console
 $ out/mtx rewrite small.mtx --portable
@@ -62,7 +83,7 @@ A real file can't hold a pattern, which has no values, or a value whose imaginar
 - Both list the ten worst of those beyond tolerance, by largest |x - y|, and then by column and row. A pair goes by its lower position.
 
 ```console
-$ cat noisy.mtx
+$ cat > noisy.mtx <<'END'
 %%MatrixMarket matrix coordinate real general
 3 3 5
 2 1 0.1
@@ -70,6 +91,7 @@ $ cat noisy.mtx
 3 1 5e-16
 3 2 2
 2 3 2.25
+END
 $ out/mtx check noisy.mtx --rel-tol 1e-12 --abs-tol 1e-13
 noisy.mtx: ok
   header:        coordinate real general
@@ -80,11 +102,12 @@ noisy.mtx: ok
   nearest:       symmetric, 3 pairs differ, 1 beyond tolerance
     (3, 2) is 2 but (2, 3) is 2.25
   compact form:  coordinate real general, 5 entries
-$ cat clean.mtx
+$ cat > clean.mtx <<'END'
 %%MatrixMarket matrix coordinate real symmetric
 3 3 2
 2 1 0.1
 3 2 2
+END
 $ out/mtx compare noisy.mtx clean.mtx --rel-tol 1e-12 --abs-tol 1e-13
 different matrices: 3 positions differ, 1 beyond tolerance
   (2, 3): 2.25 versus 2
@@ -92,7 +115,7 @@ $ out/mtx compare noisy.mtx clean.mtx --abs-tol 0.25
 close matrices: 3 positions differ, 0 beyond tolerance
 ```
 
-A tolerance changes nothing for a pattern. Nor does it change how a file is read, "same matrix", the `symmetry:` line or `check`'s exit code, and `rewrite` refuses one. A million differences took 4 to 9 seconds, and up to 17 for complex values with exponents a trillion apart.
+A tolerance changes nothing for a pattern. Nor does it change how a file is read, "same matrix", the `symmetry:` line or `check`'s exit code, and `rewrite` refuses one.
 
 ## Duplicates
 Every command takes `--duplicates POLICY`, for a position that's listed more than once.
@@ -107,7 +130,7 @@ Every command takes `--duplicates POLICY`, for a position that's listed more tha
 Where a square file's header has a symmetry, the two halves of a pair aren't duplicates, so `sum` doesn't add them. It says so in a last problem, such as `both halves of 2 pairs are listed, and sum counts each pair once`, which takes in pairs of zeros and doesn't itself call for `--repair`. That isn't given for a pattern, or if a pair disagrees.
 
 ## Wrong headers
-Each of these is reported. Where one leaves the matrix in doubt, `rewrite` and `compare` go on only with `--repair`.
+Each of these is reported, except that a matrix that isn't square is told nothing else about its header's symmetry. Where one leaves the matrix in doubt, `rewrite` and `compare` go on only with `--repair`.
 
 | The header says | But | It's read | Needs `--repair` |
 |-|-|-|-|
@@ -125,15 +148,21 @@ A pair that disagrees also says how many mirrors are left out, if any, as in `(2
 
 Anything else is refused with its line number, such as an index outside the matrix, an array with the wrong number of values, a NaN, or a second matrix in the same file.
 
-Below the size line, a comment is a second banner if it holds, anywhere and in any case, `%MatrixMarket` and then the words `matrix` and a format. That's refused even with `--repair`. Above the size line it's only a comment. A second file with no such banner can't be told from extra entries.
+Below the size line, a comment is a second banner if it holds, anywhere and in any case, `%MatrixMarket` and then the words `matrix` and a format. That's refused even with `--repair`. Above the size line it's only a comment.
 
-A file that's cut inside its last value, as from `1.5e-10` to `1.5e-1`, can't be told from a sound one.
+## Limits
+- A second file that's joined on without a banner of the kind described above can't be told from extra entries.
+- A file that's cut inside its last value, as from `1.5e-10` to `1.5e-1`, can't be told from a sound one.
+- A sign inside a value starts an exponent, as it does in Fortran, however short the exponent is. So `1.5-2` is read as 0.015, where another loader might read 1.5.
+- `--portable` writes values that no double can hold, such as `1e400` and `1e-400`, without a warning. A simple loader would get infinity or 0, or fail.
+- Exponents and sums have limits, which NOTES.md gives along with the finer rules.
 
-The matrix is held in memory, at about 300 bytes an entry. Rewriting 15 million entries (580 MB) took 16 seconds.
+## Time and memory
+The matrix is held in memory, at about 300 bytes an entry. Rewriting 15 million entries (580 MB) took 16 seconds. Under a tolerance, a million differences took 4 to 9 seconds, and up to 17 for complex values with exponents a trillion apart.
 
 ## What's proved, and what's tested
 ### Proved
-These hold for every input. For `check` and `compare`, they cover finding the answers, and printing those is only tested. `stet prove --list-claims` shows the claims themselves.
+These hold for every input. For `check` and `compare`, they cover finding the answers, and putting those in a report is only tested. `stet prove --list-claims` shows the claims themselves.
 
 **Numbers**
 - A word is read as a number just when it follows the grammar in src/spelling.stet and is within the limit on exponents. The number is exactly what the word stands for.
@@ -188,4 +217,6 @@ These hold for every input. For `check` and `compare`, they cover finding the an
 - When `check` shows the nearest symmetry, and that a tolerance leaves the rest of its report, and `compare`'s other answers, as they were.
 - Options, messages, reports, the other exit codes, and saving with `-o`.
 
-The tests compare whole outputs, compact and portable, and every problem that's reported, with a plain model, on generated files of up to 3 x 3 in every format, field and symmetry, square or not, with true and false headers. A second model checks the reports under a tolerance, on 5 x 5 matrices. Other tests rewrite files with extreme sizes and exponents, damage files at random, cut the power while `-o` saves, and run the built program on a million entries and a million differences.
+The tests compare whole outputs, compact and portable, and every problem that's reported, with a plain model, on generated files of up to 3 x 3 in every format, field and symmetry, square or not, with true and false headers. A second model checks the reports under a tolerance, on 5 x 5 matrices. Other tests join files, rewrite files with extreme sizes and exponents, damage files at random, cut the power while `-o` saves, and run the built program on a million entries and a million differences.
+
+To check a change, run `stet prove --thorough` and then `stet test --thorough --scripts`.
